@@ -1,0 +1,17 @@
+# Notes
+
+## Open questions about the spec
+- **Do numbers need fractions?** The spec says only "numbers". They're signed 64-bit integers, and a
+  measurement has its unit in its name, as in `latitude_microdegrees`, so nothing is ever rounded.
+- **Should damage inside a value be noticed?** The spec asks only that a record's bitmap and offsets
+  fit its length. There's no checksum, so a flipped bit in a value can give another value.
+
+## Rules that must always hold
+1. Whatever I write reads back the same, and setting one attribute never changes another.
+2. An attribute that I left out reads as missing, and an empty text or a zero never does.
+3. A record that's cut short, or whose bitmap and offsets don't fit its length, is refused before I
+   get any value from it.
+4. No bytes, however damaged, can crash the program that reads them.
+5. Reading an attribute allocates nothing, and doesn't look at any other attribute's value.
+6. An attribute that I left out costs one bit.
+7. A record that I saved means the same in every later version.
