@@ -1,0 +1,47 @@
+// The presence bitmap that begins a record, with one bit for each attribute.
+
+import ./attributes { Bit, attribute_count }
+
+// How many bytes a stored bitmap takes.
+internal const stored_size = attribute_count / 8
+
+// Bit n is bit n % 64 of word n / 64. That leaves only 8 for the last word.
+internal type Bitmap { words: [u64; 4] = [0; 4] } where words[3] <= 0xff
+
+internal fn Bitmap.empty() -> Bitmap { Bitmap {} }
+
+internal fn Bitmap.load(bytes: [u8]) -> Bitmap {
+  require bytes.size >= stored_size
+
+  Bitmap { words: [bytes.load_le64(0), bytes.load_le64(8), bytes.load_le64(16), u64(bytes[24])] }
+}
+
+internal fn Bitmap.store(self, edit bytes: [u8]) {
+  require bytes.size >= stored_size
+
+  for i in 0..3 { bytes.store_le64(8 * i, @words[i]) }
+  bytes[24] = u8(@words[3])
+}
+
+internal fn Bitmap.has(self, bit: Bit) -> Bool { @words[bit / 64] & mask_of(bit) != 0 }
+
+internal fn Bitmap.add(edit self, bit: Bit) { @words[bit / 64] |= mask_of(bit) }
+
+internal fn Bitmap.remove(edit self, bit: Bit) { @words[bit / 64] &= ~mask_of(bit) }
+
+internal fn Bitmap.count(self) -> Size {
+  @words[0].count_ones() + @words[1].count_ones() + @words[2].count_ones() + @words[3].count_ones()
+}
+
+// Counts the set bits below this one, which gives an attribute's place in its record's table.
+internal fn Bitmap.count_before(self, bit: Bit) -> Size {
+  word = bit / 64
+
+  // Choosing between counts needs no branch, where a loop up to the word would.
+  (if word > 0 { @words[0].count_ones() } else { 0 })
+    + (if word > 1 { @words[1].count_ones() } else { 0 })
+    + (if word > 2 { @words[2].count_ones() } else { 0 })
+    + (@words[word] & (mask_of(bit) - 1)).count_ones()
+}
+
+fn mask_of(bit: Bit) -> u64 { u64(1) << (bit % 64) }
