@@ -3,6 +3,8 @@
 pub module
 
 import ./attributes
+import ./specimen
 
 pub type TextAttribute = attributes.TextAttribute
 pub type NumberAttribute = attributes.NumberAttribute
+pub type Specimen = specimen.Specimen

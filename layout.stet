@@ -1,0 +1,31 @@
+// What the writer and the reader agree on. A record is laid out like this:
+//
+//   25 bytes   the bitmap, lowest bit first, with a bit set for each attribute that's present
+//   1 byte     the width of each offset in the table, from 1 to 7 bytes
+//   the table  an offset for each set bit, in order, from the start of the values to that value's end
+//   the values in the same order, with nothing between them
+//
+// A text is UTF-8, and may be empty. A number is 1 to 8 bytes of two's complement. Numbers and
+// offsets have their lowest byte first.
+//
+// The width is stored, and not worked out from the record's length, since a record that was cut
+// short could otherwise pass for a whole one with narrower offsets.
+
+import ./bitmap
+
+internal const width_at = bitmap.stored_size
+internal const header_size = width_at + 1
+
+// Seven bytes are enough for any size that memory can hold.
+internal type OffsetWidth = Int where 1 <= it <= 7
+
+internal type NumberSize = Int where 1 <= it <= 8
+
+// Returns the fewest bytes that can hold every offset into these values.
+internal fn offset_width(values: [u8]) -> OffsetWidth { (values.size | 1).bit_width().ceil_div(8) }
+
+// Returns the fewest bytes that can hold the number with its sign.
+internal fn number_size(number: Int) -> NumberSize {
+  magnitude = if number < 0 { ~number } else { number }
+  magnitude.bit_width() / 8 + 1
+}
