@@ -3,8 +3,12 @@
 pub module
 
 import ./attributes
+import ./record
 import ./specimen
 
 pub type TextAttribute = attributes.TextAttribute
 pub type NumberAttribute = attributes.NumberAttribute
 pub type Specimen = specimen.Specimen
+pub type Record = record.Record
+pub type Damaged = record.Damaged
+pub type NotUtf8 = record.NotUtf8

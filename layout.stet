@@ -29,3 +29,20 @@ internal fn number_size(number: Int) -> NumberSize {
   magnitude = if number < 0 { ~number } else { number }
   magnitude.bit_width() / 8 + 1
 }
+
+// Each of these loads the eight bytes that finish at `end`, and shifts out the ones that come
+// before the field. That needs no loop and no padding, since every field has at least the header
+// before it.
+
+internal fn load_offset(bytes: [u8], end: Int, width: OffsetWidth) -> Size {
+  require header_size <= end <= bytes.size
+
+  Int(bytes.load_le64(end - 8) >> (64 - 8 * width))
+}
+
+internal fn load_number(bytes: [u8], end: Int, size: NumberSize) -> Int {
+  require header_size <= end <= bytes.size
+
+  // Shifting an Int extends its sign.
+  Int.wrap(bytes.load_le64(end - 8)) >> (64 - 8 * size)
+}
