@@ -3,6 +3,7 @@
 pub module
 
 import ./attributes
+import ./catalogue
 import ./record
 import ./specimen
 
@@ -12,3 +13,4 @@ pub type Specimen = specimen.Specimen
 pub type Record = record.Record
 pub type Damaged = record.Damaged
 pub type NotUtf8 = record.NotUtf8
+pub type Records = catalogue.Records

@@ -30,6 +30,13 @@ pub type Record { pub readonly bytes: [u8], present: Bitmap, width: OffsetWidth,
 
 // Checks that the bytes are exactly one record. This looks at each offset, but at no value.
 pub fn Record.read(bytes: [u8]) -> Record fails Damaged {
+  record = Record.read_first(bytes)
+  if record.bytes.size < bytes.size { fail :trailing_bytes }
+  record
+}
+
+// The same as `read`, but for a record that other bytes may follow. It ends at `result.bytes.size`.
+pub fn Record.read_first(bytes: [u8]) -> Record fails Damaged {
   if bytes.size < header_size { fail :truncated }
   present = Bitmap.load(bytes)
   width = OffsetWidth.of(bytes[width_at]) else fail :bad_width
@@ -47,8 +54,7 @@ pub fn Record.read(bytes: [u8]) -> Record fails Damaged {
   }
 
   if start > bytes.size - values_at { fail :truncated }
-  if start < bytes.size - values_at { fail :trailing_bytes }
-  Record { bytes, present, width, values_at }
+  Record { bytes: bytes[..values_at + start], present, width, values_at }
 }
 
 // Returns the text where it's stored, or none if the attribute is missing. A text is checked only
