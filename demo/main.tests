@@ -1,0 +1,13 @@
+import system { FakeLog, FakeStdout }
+
+test "the demo tells blank and zero from not recorded, and refuses a cut record" {
+  var stdout = FakeStdout.new()
+  code = with Console = edit stdout, Log = FakeLog.new() { main() }
+  expect code == 0
+  expect stdout.out.utf8_lossy().lines() == [
+    `Linnaea borealis: collector "Carl von Linné", elevation 640 m (62 bytes)`,
+    `Cakile maritima: collector "", elevation 0 m (45 bytes)`,
+    "Poa annua: collector not recorded, elevation not recorded (36 bytes)",
+    "Refused: the record is shorter than its bitmap and offsets say",
+  ]
+}
