@@ -1,6 +1,7 @@
 // The presence bitmap that begins a record, with one bit for each attribute.
 
 import ./attributes { Bit, attribute_count }
+import ./meaning
 
 // How many bytes a stored bitmap takes.
 internal const stored_size = attribute_count / 8
@@ -45,3 +46,39 @@ internal fn Bitmap.count_before(self, bit: Bit) -> Size {
 }
 
 fn mask_of(bit: Bit) -> u64 { u64(1) << (bit % 64) }
+
+// The rest of this file is only for the proofs.
+
+// Counting with whole words gives the same answers as going through the stored bits one at a time.
+internal proof fn counts_stored_bits(bytes: [u8], bit: Bit) {
+  require bytes.size >= stored_size
+
+  claim Bitmap.load(bytes).has(bit) == meaning.is_set(bytes, bit)
+  claim Bitmap.load(bytes).count_before(bit) == meaning.set_below(bytes, bit)
+  claim if bit == 199 { Bitmap.load(bytes).count() == meaning.set_below(bytes, 200) }
+
+  has_stored_bit(bytes, bit)
+  one_more_bit(Bitmap.load(bytes).words[bit / 64], bit % 64)
+  if bit > 0 {
+    counts_stored_bits(bytes, bit - 1)
+    one_more_bit(Bitmap.load(bytes).words[(bit - 1) / 64], (bit - 1) % 64)
+  }
+}
+
+proof fn has_stored_bit(bytes: [u8], bit: Bit) {
+  require bytes.size >= stored_size
+
+  claim Bitmap.load(bytes).has(bit) == meaning.is_set(bytes, bit) by { cases bit / 8 }
+}
+
+proof fn one_more_bit(word: u64, n: Int) {
+  require 0 <= n < 64
+
+  claim count_low(word, n + 1) == count_low(word, n) + Int(word & (u64(1) << n) != 0) by { cases n }
+}
+
+spec fn count_low(word: u64, n: Int) -> Int {
+  require 0 <= n <= 64
+
+  if n == 64 { word.count_ones() } else { (word & ((u64(1) << n) - 1)).count_ones() }
+}

@@ -1,6 +1,8 @@
 // Goes through records that were written one after another. They need nothing between them, since
 // each one's table says where it ends.
 
+must not panic
+
 import ./record { Damaged, Record }
 
 // `position` is where the next record starts. After a failure, that's the damaged one.
@@ -11,6 +13,8 @@ pub fn Records.new(bytes: [u8]) -> Records { Records { bytes, position: 0 } }
 // It doesn't move past a damaged record, whose end can't be known.
 pub Records is Iterator {
   fn next(edit self) -> Record? fails Damaged {
+    claim never allocates
+
     if @position == @bytes.size { return none }
     record = Record.read_first(@bytes[@position..])
     @position += record.bytes.size

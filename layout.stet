@@ -12,6 +12,7 @@
 // short could otherwise pass for a whole one with narrower offsets.
 
 import ./bitmap
+import ./meaning
 
 internal const width_at = bitmap.stored_size
 internal const header_size = width_at + 1
@@ -37,11 +38,15 @@ internal fn number_size(number: Int) -> NumberSize {
 internal fn load_offset(bytes: [u8], end: Int, width: OffsetWidth) -> Size {
   require header_size <= end <= bytes.size
 
+  claim result == little_endian(bytes[end - width..end]) by { cases width }
+
   Int(bytes.load_le64(end - 8) >> (64 - 8 * width))
 }
 
 internal fn load_number(bytes: [u8], end: Int, size: NumberSize) -> Int {
   require header_size <= end <= bytes.size
+
+  claim result == meaning.twos_complement(bytes[end - size..end]) by { cases size }
 
   // Shifting an Int extends its sign.
   Int.wrap(bytes.load_le64(end - 8)) >> (64 - 8 * size)

@@ -1,8 +1,12 @@
 // Checks a stored record's shape, and then reads its attributes where they lie.
 
+// No bytes, however damaged, may crash a reader.
+must not panic
+
 import ./attributes { Bit, NumberAttribute, TextAttribute, first_number_bit }
 import ./bitmap { Bitmap }
 import ./layout { NumberSize, OffsetWidth, header_size, width_at }
+import ./meaning
 
 // Why some bytes aren't a record.
 pub type Damaged = truncated | bad_width | bad_offset | trailing_bytes
@@ -27,9 +31,16 @@ NotUtf8 is Shown {
 
 // A record whose bitmap and offsets are known to fit its bytes, which it borrows.
 pub type Record { pub readonly bytes: [u8], present: Bitmap, width: OffsetWidth, values_at: Size }
+  claim meaning.is_record(@bytes)
+  claim @present == Bitmap.load(@bytes)
+  claim @width == meaning.width(@bytes) and @values_at == meaning.values_start(@bytes)
 
 // Checks that the bytes are exactly one record. This looks at each offset, but at no value.
 pub fn Record.read(bytes: [u8]) -> Record fails Damaged {
+  claim succeeds == meaning.is_record(bytes)
+  claim if succeeds { result.bytes == bytes }
+  claim never allocates
+
   record = Record.read_first(bytes)
   if record.bytes.size < bytes.size { fail :trailing_bytes }
   record
@@ -37,9 +48,15 @@ pub fn Record.read(bytes: [u8]) -> Record fails Damaged {
 
 // The same as `read`, but for a record that other bytes may follow. It ends at `result.bytes.size`.
 pub fn Record.read_first(bytes: [u8]) -> Record fails Damaged {
+  claim succeeds == meaning.begins_with_record(bytes)
+  claim if succeeds { result.bytes == bytes[..meaning.record_size(bytes)] }
+  claim never allocates
+
   if bytes.size < header_size { fail :truncated }
   present = Bitmap.load(bytes)
   width = OffsetWidth.of(bytes[width_at]) else fail :bad_width
+  proof bitmap.counts_stored_bits(bytes, first_number_bit)
+  proof bitmap.counts_stored_bits(bytes, 199)
   count = present.count()
   values_at = header_size + count * width
   if values_at > bytes.size { fail :truncated }
@@ -47,44 +64,93 @@ pub fn Record.read_first(bytes: [u8]) -> Record fails Damaged {
   text_count = present.count_before(first_number_bit)
   var start = 0
   for place in 0..count {
+    invariant start == meaning.boundary(bytes, place)
+    invariant every earlier in 0..place { meaning.has_possible_size(bytes, earlier) }
+
     end = offset(bytes, width, place)
+    prove meaning.has_possible_size(bytes, place)
+      == (if place < text_count { end >= start } else { 1 <= end - start <= 8 })
     if end < start { fail :bad_offset }
     if place >= text_count and NumberSize.of(end - start) is none { fail :bad_offset }
     start = end
   }
 
   if start > bytes.size - values_at { fail :truncated }
+  proof meaning.cutting_keeps_the_table(bytes, values_at + start)
   Record { bytes: bytes[..values_at + start], present, width, values_at }
 }
 
 // Returns the text where it's stored, or none if the attribute is missing. A text is checked only
 // when it's asked for, so that a long one doesn't slow down the queries that pass over it.
 pub fn Record.text(self, attribute: TextAttribute) -> Str? fails NotUtf8 {
+  spec is_present = meaning.is_set(@bytes, Int(attribute))
+  spec stored = meaning.value(@bytes, Int(attribute))
+
+  claim fails == (is_present and not is_utf8(stored))
+  claim if succeeds { (result is not none) == is_present }
+  claim if succeeds and result is some(text) { text.bytes == stored }
+  claim never allocates
+
   (start, end) = try @find(attribute.bit())
   @bytes[start..end].utf8() else fail NotUtf8 { attribute }
 }
 
 // Returns the number, or none if the attribute is missing.
 pub fn Record.number(self, attribute: NumberAttribute) -> Int? {
+  spec bit = 120 + Int(attribute)
+
+  claim (result is not none) == meaning.is_set(@bytes, bit)
+  claim if result is some(number) {
+    number == meaning.twos_complement(meaning.value(@bytes, bit))
+  }
+
+  claim never allocates
+
   (start, end) = try @find(attribute.bit())
   layout.load_number(@bytes, end, end - start)
 }
 
 // Says whether the attribute is present, from the bitmap alone.
-pub fn Record.has_text(self, attribute: TextAttribute) -> Bool { @present.has(attribute.bit()) }
+pub fn Record.has_text(self, attribute: TextAttribute) -> Bool {
+  claim result == meaning.is_set(@bytes, Int(attribute))
+  claim never allocates
+
+  proof bitmap.counts_stored_bits(@bytes, attribute.bit())
+  @present.has(attribute.bit())
+}
 
 // Says whether the attribute is present, from the bitmap alone.
-pub fn Record.has_number(self, attribute: NumberAttribute) -> Bool { @present.has(attribute.bit()) }
+pub fn Record.has_number(self, attribute: NumberAttribute) -> Bool {
+  claim result == meaning.is_set(@bytes, 120 + Int(attribute))
+  claim never allocates
+
+  proof bitmap.counts_stored_bits(@bytes, attribute.bit())
+  @present.has(attribute.bit())
+}
 
 // Returns where an attribute's value starts and ends in the record's bytes.
 inline fn Record.find(self, bit: Bit) -> (Int, Int)? {
+  claim (result is not none) == meaning.is_set(@bytes, bit)
+  claim if result is some((from, to)) {
+    header_size <= from <= to <= @bytes.size
+      and @bytes[from..to] == meaning.value(@bytes, bit)
+      and (bit < first_number_bit or 1 <= to - from <= 8)
+  }
+
+  proof bitmap.counts_stored_bits(@bytes, bit)
   if not @present.has(bit) { return none }
   place = @present.count_before(bit)
+  proof meaning.value_is_inside(@bytes, bit)
   start = if place == 0 { 0 } else { offset(@bytes, @width, place - 1) }
   (@values_at + start, @values_at + offset(@bytes, @width, place))
 }
 
 // Returns an entry of the table, which is where that place's value ends.
 fn offset(bytes: [u8], width: OffsetWidth, place: Size) -> Size {
+  proved require meaning.has_table(bytes), width == meaning.width(bytes)
+  proved require place < meaning.set_below(bytes, 200)
+
+  claim result == meaning.boundary(bytes, place + 1)
+
   layout.load_offset(bytes, header_size + (place + 1) * width, width)
 }

@@ -1,0 +1,127 @@
+// The layout, stated a bit and a byte at a time for the claims to refer to. None of it is compiled,
+// and it shares nothing with the code that it judges.
+
+// Whether the bytes are one whole record and nothing more.
+pub spec fn is_record(bytes: [u8]) -> Bool {
+  begins_with_record(bytes) and record_size(bytes) == bytes.size
+}
+
+pub spec fn begins_with_record(bytes: [u8]) -> Bool {
+  has_table(bytes)
+    and (every place in 0..set_below(bytes, 200) { has_possible_size(bytes, place) })
+    and record_size(bytes) <= bytes.size
+}
+
+pub spec fn has_table(bytes: [u8]) -> Bool {
+  bytes.size >= 26 and 1 <= bytes[25] <= 7 and values_start(bytes) <= bytes.size
+}
+
+// The texts come first, and may have any size. A number has 1 to 8 bytes.
+pub spec fn has_possible_size(bytes: [u8], place: Int) -> Bool {
+  size = boundary(bytes, place + 1) - boundary(bytes, place)
+  if place < set_below(bytes, 120) { size >= 0 } else { 1 <= size <= 8 }
+}
+
+pub spec fn is_set(bytes: [u8], bit: Int) -> Bool {
+  0 <= bit < 8 * bytes.size and (bytes[bit / 8] >> (bit % 8)) & 1 == 1
+}
+
+pub spec fn set_below(bytes: [u8], limit: Int) -> Int {
+  claim 0 <= result <= max(limit, 0)
+
+  if limit <= 0 { 0 } else { set_below(bytes, limit - 1) + Int(is_set(bytes, limit - 1)) }
+}
+
+pub spec fn width(bytes: [u8]) -> Int {
+  if bytes.size > 25 { Int(bytes[25]) } else { 0 }
+}
+
+pub spec fn values_start(bytes: [u8]) -> Int { 26 + set_below(bytes, 200) * width(bytes) }
+
+// How many bytes the first `count` values take together.
+pub spec fn boundary(bytes: [u8], count: Int) -> Int {
+  end = 26 + count * width(bytes)
+  if count <= 0 { 0 } else { little_endian(between(bytes, end - width(bytes), end)) }
+}
+
+pub spec fn record_size(bytes: [u8]) -> Int {
+  values_start(bytes) + boundary(bytes, set_below(bytes, 200))
+}
+
+// The bytes of the attribute that has this bit.
+pub spec fn value(bytes: [u8], bit: Int) -> [u8] {
+  place = set_below(bytes, bit)
+  start = values_start(bytes)
+  between(bytes, start + boundary(bytes, place), start + boundary(bytes, place + 1))
+}
+
+pub spec fn twos_complement(bytes: [u8]) -> Int {
+  is_negative = bytes.size > 0 and bytes[bytes.size - 1] >= 128
+  little_endian(bytes) - if is_negative { pow256(bytes.size) } else { 0 }
+}
+
+pub spec fn between(bytes: [u8], start: Int, end: Int) -> [u8] {
+  if 0 <= start <= end <= bytes.size { bytes[start..end] } else { [] }
+}
+
+// The rest of this file is lemmas about those definitions.
+
+pub proof fn value_is_inside(bytes: [u8], bit: Int) {
+  require is_record(bytes), 0 <= bit < 200, is_set(bytes, bit)
+
+  spec place = set_below(bytes, bit)
+
+  claim place < set_below(bytes, 200)
+  claim has_possible_size(bytes, place)
+  claim if bit >= 120 { place >= set_below(bytes, 120) }
+  claim values_start(bytes) + boundary(bytes, place + 1) <= bytes.size
+
+  count_grows(bytes, bit + 1, 200)
+  if bit >= 120 { count_grows(bytes, 120, bit) }
+  boundaries_grow(bytes, place + 1, set_below(bytes, 200))
+}
+
+proof fn count_grows(bytes: [u8], low: Int, high: Int) {
+  require low <= high
+
+  claim set_below(bytes, low) <= set_below(bytes, high)
+}
+
+proof fn boundaries_grow(bytes: [u8], low: Int, high: Int) {
+  require begins_with_record(bytes), 0 <= low <= high <= set_below(bytes, 200)
+
+  decreases high - low
+
+  claim boundary(bytes, low) <= boundary(bytes, high)
+
+  if low < high {
+    prove has_possible_size(bytes, high - 1)
+    boundaries_grow(bytes, low, high - 1)
+  }
+}
+
+proof fn count_ignores_the_rest(bytes: [u8], size: Int, limit: Int) {
+  require 25 <= size <= bytes.size, limit <= 200
+
+  claim set_below(bytes[..size], limit) == set_below(bytes, limit)
+}
+
+// Whatever is cut from a record's end, what's left says the same about its size.
+pub proof fn cutting_keeps_the_table(bytes: [u8], size: Int) {
+  require begins_with_record(bytes), 0 <= size <= bytes.size
+
+  claim begins_with_record(bytes[..size]) == (size >= record_size(bytes))
+  claim if size >= record_size(bytes) { record_size(bytes[..size]) == record_size(bytes) }
+
+  if size >= 26 {
+    count_ignores_the_rest(bytes, size, 120)
+    count_ignores_the_rest(bytes, size, 200)
+    if size >= values_start(bytes) {
+      prove every count in 0..=set_below(bytes, 200) {
+        boundary(bytes[..size], count) == boundary(bytes, count)
+      } by {
+        cases width(bytes)
+      }
+    }
+  }
+}
