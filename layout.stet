@@ -38,7 +38,7 @@ internal fn number_size(number: Int) -> NumberSize {
 internal fn load_offset(bytes: [u8], end: Int, width: OffsetWidth) -> Size {
   require header_size <= end <= bytes.size
 
-  claim result == little_endian(bytes[end - width..end]) by { cases width }
+  claim result == little_endian(bytes[end - width..end])
 
   Int(bytes.load_le64(end - 8) >> (64 - 8 * width))
 }
@@ -46,7 +46,7 @@ internal fn load_offset(bytes: [u8], end: Int, width: OffsetWidth) -> Size {
 internal fn load_number(bytes: [u8], end: Int, size: NumberSize) -> Int {
   require header_size <= end <= bytes.size
 
-  claim result == meaning.twos_complement(bytes[end - size..end]) by { cases size }
+  claim result == meaning.twos_complement(bytes[end - size..end])
 
   // Shifting an Int extends its sign.
   Int.wrap(bytes.load_le64(end - 8)) >> (64 - 8 * size)

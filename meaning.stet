@@ -76,15 +76,7 @@ pub proof fn value_is_inside(bytes: [u8], bit: Int) {
   claim if bit >= 120 { place >= set_below(bytes, 120) }
   claim values_start(bytes) + boundary(bytes, place + 1) <= bytes.size
 
-  count_grows(bytes, bit + 1, 200)
-  if bit >= 120 { count_grows(bytes, 120, bit) }
   boundaries_grow(bytes, place + 1, set_below(bytes, 200))
-}
-
-proof fn count_grows(bytes: [u8], low: Int, high: Int) {
-  require low <= high
-
-  claim set_below(bytes, low) <= set_below(bytes, high)
 }
 
 proof fn boundaries_grow(bytes: [u8], low: Int, high: Int) {
@@ -94,34 +86,13 @@ proof fn boundaries_grow(bytes: [u8], low: Int, high: Int) {
 
   claim boundary(bytes, low) <= boundary(bytes, high)
 
-  if low < high {
-    prove has_possible_size(bytes, high - 1)
-    boundaries_grow(bytes, low, high - 1)
-  }
+  if low < high { boundaries_grow(bytes, low, high - 1) }
 }
 
-proof fn count_ignores_the_rest(bytes: [u8], size: Int, limit: Int) {
-  require 25 <= size <= bytes.size, limit <= 200
-
-  claim set_below(bytes[..size], limit) == set_below(bytes, limit)
-}
-
-// Whatever is cut from a record's end, what's left says the same about its size.
+// The start of some bytes holds their first record exactly when it reaches that record's end.
 pub proof fn cutting_keeps_the_table(bytes: [u8], size: Int) {
   require begins_with_record(bytes), 0 <= size <= bytes.size
 
   claim begins_with_record(bytes[..size]) == (size >= record_size(bytes))
   claim if size >= record_size(bytes) { record_size(bytes[..size]) == record_size(bytes) }
-
-  if size >= 26 {
-    count_ignores_the_rest(bytes, size, 120)
-    count_ignores_the_rest(bytes, size, 200)
-    if size >= values_start(bytes) {
-      prove every count in 0..=set_below(bytes, 200) {
-        boundary(bytes[..size], count) == boundary(bytes, count)
-      } by {
-        cases width(bytes)
-      }
-    }
-  }
 }

@@ -68,8 +68,6 @@ pub fn Record.read_first(bytes: [u8]) -> Record fails Damaged {
     invariant every earlier in 0..place { meaning.has_possible_size(bytes, earlier) }
 
     end = offset(bytes, width, place)
-    prove meaning.has_possible_size(bytes, place)
-      == (if place < text_count { end >= start } else { 1 <= end - start <= 8 })
     if end < start { fail :bad_offset }
     if place >= text_count and NumberSize.of(end - start) is none { fail :bad_offset }
     start = end
@@ -124,7 +122,6 @@ pub fn Record.has_number(self, attribute: NumberAttribute) -> Bool {
   claim result == meaning.is_set(@bytes, 120 + Int(attribute))
   claim never allocates
 
-  proof bitmap.counts_stored_bits(@bytes, attribute.bit())
   @present.has(attribute.bit())
 }
 
