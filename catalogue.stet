@@ -5,6 +5,8 @@ must not panic
 
 import ./record { Damaged, Record }
 
+const prefetch_distance = 4096
+
 // `position` is where the next record starts. After a failure, that's the damaged one.
 pub type Records { bytes: [u8], pub readonly position: Size } where position <= bytes.size
 
@@ -12,10 +14,13 @@ pub fn Records.new(bytes: [u8]) -> Records { Records { bytes, position: 0 } }
 
 // It doesn't move past a damaged record, whose end can't be known.
 pub Records is Iterator {
-  fn next(edit self) -> Record? fails Damaged {
+  inline fn next(edit self) -> Record? fails Damaged {
     claim never allocates
 
     if @position == @bytes.size { return none }
+
+    // Where a record starts depends on the one before, so the processor can't run ahead by itself.
+    for line in 0..4 { @bytes.prefetch(@position + prefetch_distance + 64 * line) }
     record = Record.read_first(@bytes[@position..])
     @position += record.bytes.size
     record

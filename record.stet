@@ -3,10 +3,12 @@
 // No bytes, however damaged, may crash a reader.
 must not panic
 
+import hint
 import ./attributes { Bit, NumberAttribute, TextAttribute, first_number_bit }
 import ./bitmap { Bitmap }
-import ./layout { NumberSize, OffsetWidth, header_size, width_at }
+import ./layout { OffsetWidth, header_size, width_at }
 import ./meaning
+import ./offsets
 
 // Why some bytes aren't a record.
 pub type Damaged = truncated | bad_width | bad_offset | trailing_bytes
@@ -47,9 +49,9 @@ pub fn Record.read(bytes: [u8]) -> Record fails Damaged {
 }
 
 // The same as `read`, but for a record that other bytes may follow. It ends at `result.bytes.size`.
-pub fn Record.read_first(bytes: [u8]) -> Record fails Damaged {
-  claim succeeds == meaning.begins_with_record(bytes)
-  claim if succeeds { result.bytes == bytes[..meaning.record_size(bytes)] }
+pub inline fn Record.read_first(bytes: [u8]) -> Record fails Damaged {
+  tested claim succeeds == meaning.begins_with_record(bytes)
+  tested claim if succeeds { result.bytes == bytes[..meaning.record_size(bytes)] }
   claim never allocates
 
   if bytes.size < header_size { fail :truncated }
@@ -58,24 +60,18 @@ pub fn Record.read_first(bytes: [u8]) -> Record fails Damaged {
   proof bitmap.counts_stored_bits(bytes, first_number_bit)
   proof bitmap.counts_stored_bits(bytes, 199)
   count = present.count()
-  values_at = header_size + count * width
-  if values_at > bytes.size { fail :truncated }
-
   text_count = present.count_before(first_number_bit)
-  var start = 0
-  for place in 0..count {
-    invariant start == meaning.boundary(bytes, place)
-    invariant every earlier in 0..place { meaning.has_possible_size(bytes, earlier) }
-
-    end = offset(bytes, width, place)
-    if end < start { fail :bad_offset }
-    if place >= text_count and NumberSize.of(end - start) is none { fail :bad_offset }
-    start = end
+  values_at = header_size + count * width
+  if not offsets.is_usual_and_sound(bytes, width, count, text_count) {
+    hint.cold_path()
+    if values_at > bytes.size { fail :truncated }
+    if not offsets.is_sound(bytes, width, count, text_count) { fail :bad_offset }
   }
 
-  if start > bytes.size - values_at { fail :truncated }
-  proof meaning.cutting_keeps_the_table(bytes, values_at + start)
-  Record { bytes: bytes[..values_at + start], present, width, values_at }
+  size = values_at + boundary(bytes, width, count)
+  if size > bytes.size { fail :truncated }
+  proof meaning.cutting_keeps_the_table(bytes, size)
+  Record { bytes: bytes[..size], present, width, values_at }
 }
 
 // Returns the text where it's stored, or none if the attribute is missing. A text is checked only
@@ -138,16 +134,17 @@ inline fn Record.find(self, bit: Bit) -> (Int, Int)? {
   if not @present.has(bit) { return none }
   place = @present.count_before(bit)
   proof meaning.value_is_inside(@bytes, bit)
-  start = if place == 0 { 0 } else { offset(@bytes, @width, place - 1) }
-  (@values_at + start, @values_at + offset(@bytes, @width, place))
+  (@values_at + boundary(@bytes, @width, place), @values_at + boundary(@bytes, @width, place + 1))
 }
 
-// Returns an entry of the table, which is where that place's value ends.
-fn offset(bytes: [u8], width: OffsetWidth, place: Size) -> Size {
+// Returns how many bytes the first `count` values take together.
+inline fn boundary(bytes: [u8], width: OffsetWidth, count: Size) -> Size {
   proved require meaning.has_table(bytes), width == meaning.width(bytes)
-  proved require place < meaning.set_below(bytes, 200)
+  proved require count <= meaning.set_below(bytes, 200)
 
-  claim result == meaning.boundary(bytes, place + 1)
+  tested claim result == meaning.boundary(bytes, count)
 
-  layout.load_offset(bytes, header_size + (place + 1) * width, width)
+  if count == 0 { return 0 }
+  if width == 1 { return bytes[width_at + count] }
+  layout.load_offset(bytes, header_size + count * width, width)
 }

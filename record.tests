@@ -151,3 +151,12 @@ test "a damaged record is read as the plain version reads it" (
 test "any bytes are read as the plain version reads them" (bytes: List<u8>) {
   expect_read_as_plain(bytes)
 }
+
+test "the bytes that follow a record make no difference to it" (
+  changes: List<Step>,
+  after: [u8; 32],
+) {
+  bytes = steps.after(changes).specimen.encode()
+  longer = bytes + after[..]
+  expect Record.read_first(longer).bytes == bytes
+}
