@@ -45,6 +45,17 @@ internal fn Bitmap.count_before(self, bit: Bit) -> Size {
     + (@words[word] & (mask_of(bit) - 1)).count_ones()
 }
 
+// Calls `f` with each bit that's set, lowest first.
+internal inline fn Bitmap.visit(self, f: fn(Bit)) {
+  for i in 0..4 {
+    var word = @words[i]
+    while word != 0 {
+      f(64 * i + word.trailing_zeros())
+      word &= word - 1
+    }
+  }
+}
+
 fn mask_of(bit: Bit) -> u64 { u64(1) << (bit % 64) }
 
 // The rest of this file is only for the proofs.

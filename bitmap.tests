@@ -7,6 +7,10 @@ fn expect_holds(bitmap: Bitmap, bits: [Bool]) {
   }
 
   expect bitmap.count() == before
+
+  var visited = List<Int>()
+  bitmap.visit(bit => visited.push(bit))
+  expect visited == List.filled_by(attribute_count, bit => bit).filter(bit => bits[bit])
 }
 
 test "a stored bitmap is read lowest bit first, and stored as it was" (bytes: [u8; 25]) {

@@ -52,3 +52,36 @@ test "writing leaves what's already in the output" (earlier: List<u8>, changes: 
   pair.specimen.write(edit output)
   expect output == earlier + plain.encode(pair.model)
 }
+
+// These sizes cover each way that a text is copied, and each point at which the specimen grows.
+test "a text of any size is written whole, wherever it comes among the others" {
+  letters = List.filled_by(450, i => Ascii(33 + i % 89))
+  for size in 0..=letters.size {
+    text = letters[..size].as_str()
+    var pair = steps.after([:set_text(:genus, text), :set_text(:barcode, "K1")])
+    expect pair.specimen.encode() == plain.encode(pair.model)
+    pair.apply(:set_text(:genus, text))
+    pair.apply(:set_number(:ploidy, -1))
+    expect pair.specimen.encode() == plain.encode(pair.model)
+  }
+}
+
+test "a table of any length is written whole" {
+  text = each("", "four")
+  var pair = steps.after([])
+  for attribute in reverse TextAttribute.all {
+    pair.apply(:set_text(attribute, text))
+    expect pair.specimen.encode() == plain.encode(pair.model)
+  }
+}
+
+test "changing a specimen over and over keeps its other values, in bounded memory" {
+  var pair = steps.after([:set_text(:barcode, "K1"), :set_text(:remarks, "")])
+  for i in 0..150 {
+    pair.apply(:set_text(:genus, "Salix".repeat(i % 11)))
+    pair.apply(:set_edge_number(i % 3, -1000 * i))
+    pair.apply(:remove_edge_number(i % 2))
+    expect pair.specimen.encode() == plain.encode(pair.model)
+    expect pair.specimen.values.size <= 400
+  }
+}
