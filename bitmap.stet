@@ -24,7 +24,7 @@ internal fn Bitmap.store(self, edit bytes: [u8]) {
   bytes[24] = u8(@words[3])
 }
 
-internal fn Bitmap.has(self, bit: Bit) -> Bool { @words[bit / 64] & mask_of(bit) != 0 }
+internal fn Bitmap.has(self, bit: Bit) -> Bool { (@words[bit / 64] >> (bit % 64)) & 1 != 0 }
 
 internal fn Bitmap.add(edit self, bit: Bit) { @words[bit / 64] |= mask_of(bit) }
 
