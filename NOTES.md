@@ -12,7 +12,8 @@
 3. A record that's cut short, or whose bitmap and offsets don't fit its length, is refused before I
    get any value from it.
 4. No bytes, however damaged, can crash the program that reads them.
-5. Reading an attribute allocates nothing, and doesn't look at any other attribute's value.
+5. Reading an attribute allocates nothing, and doesn't look at any other attribute's value. Nor does
+   listing a record's texts or numbers allocate.
 6. An attribute that I left out costs one bit.
 7. A record that I saved means the same in every later version.
 
@@ -20,5 +21,6 @@
 - Specimens with the same attributes encode to the same bytes, in whatever order they were set.
 - The reader accepts an offset or a number that's stored in more bytes than it needs.
 - A text is checked for UTF-8 only when it's asked for. A bad one doesn't spoil the other attributes.
+- `texts()` moves on past a text that isn't UTF-8, so after that failure it can give the rest.
 - `Records` stays at a damaged record, and fails again if it's asked for the next.
 - A number's range isn't checked against its meaning, so a `collection_month` of 13 is stored as given.

@@ -37,6 +37,7 @@ compile. A number is any `Int`, and a text can have any size.
 | `Record.read_first(bytes)` | The same, but other bytes may follow. The record's own are in its `bytes`. |
 | `text(a)`, `number(a)` | Return the value, or `none` if it's missing. `text` fails with `NotUtf8` if its bytes aren't text. |
 | `has_text(a)`, `has_number(a)` | Say whether an attribute is present. |
+| `for (a, text) in record.texts()`, and the same with `numbers()` | Go through just the attributes that are present, in the format's order. That's the quick way to read a whole record. `texts` fails with `NotUtf8` when it comes to a bad one. |
 | `for record in Records(bytes)` | Goes through a catalogue, and fails at a damaged record. The iterator's `position` is where the next one starts. |
 
 ## The format

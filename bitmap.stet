@@ -1,6 +1,7 @@
 // The presence bitmap that begins a record, with one bit for each attribute.
 
-import ./attributes { Bit, attribute_count }
+import masks
+import ./attributes { Bit, attribute_count, first_number_bit }
 import ./meaning
 
 // How many bytes a stored bitmap takes.
@@ -49,14 +50,40 @@ internal fn Bitmap.count_before(self, bit: Bit) -> Size {
 internal inline fn Bitmap.visit(self, f: fn(Bit)) {
   for i in 0..4 {
     var word = @words[i]
-    while word != 0 {
-      f(64 * i + word.trailing_zeros())
-      word &= word - 1
-    }
+    while word != 0 { f(64 * i + pop_lowest(edit word)) }
   }
 }
 
 fn mask_of(bit: Bit) -> u64 { u64(1) << (bit % 64) }
+
+// The set bits of one kind of attribute, to be taken in turn. Bit 0 of `low` stands for `first`.
+internal type BitQueue { first: Bit, low: u64, high: u64 }
+
+// How many bits of the second word are for texts.
+const split = first_number_bit - 64
+
+internal fn Bitmap.text_bits(self) -> BitQueue {
+  BitQueue { first: 0, low: @words[0], high: @words[1] & (mask_of(split) - 1) }
+}
+
+internal fn Bitmap.number_bits(self) -> BitQueue {
+  BitQueue {
+    first: first_number_bit,
+    low: (@words[1] >> split) | (@words[2] <<% (64 - split)),
+    high: (@words[2] >> split) | (@words[3] << (64 - split)),
+  }
+}
+
+// Removes the lowest bit, and returns it.
+internal inline fn BitQueue.pop(edit self) -> Int? {
+  if @low != 0 { return @first + pop_lowest(edit @low) }
+  if @high != 0 { return @first + 64 + pop_lowest(edit @high) }
+  none
+}
+
+inline fn pop_lowest(edit word: u64) -> Int {
+  masks.first_set_bit(replace(edit word, masks.clear_first_set_bit(word)))
+}
 
 // The rest of this file is only for the proofs.
 

@@ -11,6 +11,8 @@ pub type TextAttribute = attributes.TextAttribute
 pub type NumberAttribute = attributes.NumberAttribute
 pub type Specimen = specimen.Specimen
 pub type Record = record.Record
+pub type Texts = record.Texts
+pub type Numbers = record.Numbers
 pub type Damaged = record.Damaged
 pub type NotUtf8 = record.NotUtf8
 pub type Records = catalogue.Records

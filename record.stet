@@ -3,9 +3,11 @@
 // No bytes, however damaged, may crash a reader.
 must not panic
 
+part listing
+
 import hint
 import ./attributes { Bit, NumberAttribute, TextAttribute, first_number_bit }
-import ./bitmap { Bitmap }
+import ./bitmap { BitQueue, Bitmap }
 import ./layout { OffsetWidth, header_size, width_at }
 import ./meaning
 import ./offsets

@@ -14,6 +14,8 @@ fn expect_reads_back(pair: Pair) {
     expect record.number(attribute) == pair.model.numbers.get(attribute)
     expect record.has_number(attribute) == pair.model.numbers.has(attribute)
   }
+
+  expect_lists_what_it_has(record)
 }
 
 // The reader has to accept just what the plain version does, and find the same values in it.
@@ -39,6 +41,27 @@ fn expect_read_as_plain(bytes: [u8]) {
   for i, attribute in NumberAttribute.all {
     expect record.number(attribute) == stored[120 + i].map(value => plain.number_from(value))
   }
+
+  expect_lists_what_it_has(record)
+}
+
+// Listing has to give the same answers and failures as asking for each attribute in turn.
+fn expect_lists_what_it_has(record: Record) {
+  var texts = record.texts(), numbers = record.numbers()
+  for attribute in TextAttribute.all {
+    asked = record.text(attribute) catch _ {
+      expect texts.next() fails NotUtf8 { attribute: failed } and failed == attribute
+      continue
+    }
+
+    if asked is some(text) { expect texts.next() == (attribute, text) }
+  }
+
+  for attribute in NumberAttribute.all {
+    if record.number(attribute) is some(number) { expect numbers.next() == (attribute, number) }
+  }
+
+  expect texts.next() is none and numbers.next() is none
 }
 
 // Its table is at bytes 26 to 29, and holds 6, 6, 8 and 9.
@@ -159,4 +182,28 @@ test "the bytes that follow a record make no difference to it" (
   bytes = steps.after(changes).specimen.encode()
   longer = bytes + after[..]
   expect Record.read_first(longer).bytes == bytes
+}
+
+test "a record lists the attributes that it has, in the format's order" {
+  bytes = sample()
+  record = Record.read(bytes)
+  expect record.texts().list() == [(:collector, "Linné"), (:remarks, "")]
+  expect record.numbers().list() == [(:elevation_m, -300), (:dry_mass_mg, 0)]
+}
+
+test "a character that's split between two texts spoils both, but not an empty one between" {
+  var bytes = steps.after([
+    :set_text(:family, "é"),
+    :set_text(:genus, ""),
+    :set_text(:species, ""),
+    :set_text(:country, "Perú"),
+  ]).specimen.encode()
+
+  bytes[26..28].fill(1)
+  var texts = Record.read(bytes).texts()
+  expect texts.next() fails NotUtf8 { attribute: :family }
+  expect texts.next() == (:genus, "")
+  expect texts.next() fails NotUtf8 { attribute: :species }
+  expect texts.next() == (:country, "Perú")
+  expect_read_as_plain(bytes)
 }

@@ -158,13 +158,8 @@ fn query_rows(rows: [Row]) -> List<Int> {
 fn read_out(catalogue: [u8]) -> Int {
   var total = 0
   for record in Records(catalogue) {
-    for attribute in TextAttribute.all {
-      if record.text(attribute) is some(text) { total += text.size }
-    }
-
-    for attribute in NumberAttribute.all {
-      if record.number(attribute) is some(number) { total += number }
-    }
+    for (_, text) in record.texts() { total += text.size }
+    for (_, number) in record.numbers() { total += number }
   }
 
   total
@@ -184,13 +179,8 @@ fn Row.total(self) -> Int {
 
 fn fill_from(record: Record, edit specimen: Specimen) {
   specimen.clear()
-  for attribute in TextAttribute.all {
-    if record.text(attribute) is some(text) { specimen.set_text(attribute, text) }
-  }
-
-  for attribute in NumberAttribute.all {
-    if record.number(attribute) is some(number) { specimen.set_number(attribute, number) }
-  }
+  for (attribute, text) in record.texts() { specimen.set_text(attribute, text) }
+  for (attribute, number) in record.numbers() { specimen.set_number(attribute, number) }
 }
 
 // Gives every seventh specimen another collector.
