@@ -1,6 +1,5 @@
 // The presence bitmap that begins a record, with one bit for each attribute.
 
-import masks
 import ./attributes { Bit, attribute_count, first_number_bit }
 import ./meaning
 
@@ -8,7 +7,7 @@ import ./meaning
 internal const stored_size = attribute_count / 8
 
 // Bit n is bit n % 64 of word n / 64. That leaves only 8 for the last word.
-internal type Bitmap { words: [u64; 4] = [0; 4] } where words[3] <= 0xff
+internal type Bitmap { internal readonly words: [u64; 4] = [0; 4] } where words[3] <= 0xff
 
 internal fn Bitmap.empty() -> Bitmap { Bitmap {} }
 
@@ -46,14 +45,6 @@ internal fn Bitmap.count_before(self, bit: Bit) -> Size {
     + (@words[word] & (mask_of(bit) - 1)).count_ones()
 }
 
-// Calls `f` with each bit that's set, lowest first.
-internal inline fn Bitmap.visit(self, f: fn(Bit)) {
-  for i in 0..4 {
-    var word = @words[i]
-    while word != 0 { f(64 * i + pop_lowest(edit word)) }
-  }
-}
-
 fn mask_of(bit: Bit) -> u64 { u64(1) << (bit % 64) }
 
 // The set bits of one kind of attribute, to be taken in turn. Bit 0 of `low` stands for `first`.
@@ -81,8 +72,13 @@ internal inline fn BitQueue.pop(edit self) -> Int? {
   none
 }
 
-inline fn pop_lowest(edit word: u64) -> Int {
-  masks.first_set_bit(replace(edit word, masks.clear_first_set_bit(word)))
+// Clears the word's lowest set bit, and returns its position.
+internal inline fn pop_lowest(edit word: u64) -> Int {
+  require word != 0
+
+  position = word.trailing_zeros()
+  word &= word - 1
+  position
 }
 
 // The rest of this file is only for the proofs.

@@ -9,7 +9,11 @@ fn expect_holds(bitmap: Bitmap, bits: [Bool]) {
   expect bitmap.count() == before
 
   var visited = List<Int>()
-  bitmap.visit(bit => visited.push(bit))
+  for queue in [bitmap.text_bits(), bitmap.number_bits()] {
+    var left = copy queue
+    while left.pop() is some(bit) { visited.push(bit) }
+  }
+
   expect visited == List.filled_by(attribute_count, bit => bit).filter(bit => bits[bit])
 }
 

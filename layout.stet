@@ -23,7 +23,11 @@ internal type OffsetWidth = Int where 1 <= it <= 7
 internal type NumberSize = Int where 1 <= it <= 8
 
 // Returns the fewest bytes that can hold every offset into values of this total size.
-internal fn offset_width(size: Size) -> OffsetWidth { (size | 1).bit_width().ceil_div(8) }
+internal fn offset_width(size: Size) -> OffsetWidth {
+  require size < 1 << 56
+
+  (size | 1).bit_width().ceil_div(8)
+}
 
 // Returns the fewest bytes that can hold the number with its sign.
 internal fn number_size(number: Int) -> NumberSize {

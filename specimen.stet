@@ -104,12 +104,16 @@ inline fn Specimen.append(self, width: OffsetWidth, edit output: List<u8>) {
   output.truncate(values_at)
 
   var offset_at = start + header_size
-  @present.visit(bit => {
-    @append_value(@spans[@slots[bit]], edit output)
-    end = u64(output.size - values_at)
-    for i in 0..width { output[offset_at + i] = u8.wrap(end >> (8 * i)) }
-    offset_at += width
-  })
+  for index in 0..4 {
+    var word = @present.words[index]
+    while word != 0 {
+      bit = 64 * index + bitmap.pop_lowest(edit word)
+      @append_value(@spans[@slots[bit]], edit output)
+      end = u64(output.size - values_at)
+      for i in 0..width { output[offset_at + i] = u8.wrap(end >> (8 * i)) }
+      offset_at += width
+    }
+  }
 }
 
 inline fn Specimen.append_value(self, span: Span, edit output: List<u8>) {
