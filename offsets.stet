@@ -3,6 +3,7 @@
 import hint
 import masks
 import ./layout { NumberSize, OffsetWidth, header_size }
+import ./meaning
 
 // How many offsets the quick check looks at together.
 const lanes = 16
@@ -13,10 +14,16 @@ const first_lanes: List<u16> = List.filled_by(lanes + 1, n => u16((1 << n) - 1))
 // Whether each of the `count` values has a possible size. The first `text_count` are texts.
 internal fn is_sound(bytes: [u8], width: OffsetWidth, count: Size, text_count: Size) -> Bool {
   require header_size + count * width <= bytes.size
+  proved require describes(bytes, width, count, text_count)
+
+  claim result == every place in 0..count { meaning.has_possible_size(bytes, place) }
 
   hint.no_inline()
   var start = 0
   for place in 0..count {
+    invariant start == meaning.boundary(bytes, place)
+    invariant every earlier in 0..place { meaning.has_possible_size(bytes, earlier) }
+
     end = layout.load_offset(bytes, header_size + (place + 1) * width, width)
     if end < start { return false }
     if place >= text_count and NumberSize.of(end - start) is none { return false }
@@ -34,6 +41,13 @@ internal inline fn is_usual_and_sound(
   count: Size,
   text_count: Size,
 ) -> Bool {
+  proved require describes(bytes, width, count, text_count)
+
+  claim if result { header_size + count * width <= bytes.size }
+  claim if result {
+    every place in 0..count { meaning.has_possible_size(bytes, place) }
+  }
+
   if width == 1 and bytes.size >= header_size + lanes {
     var starts = [u8(0); lanes], ends = [u8(0); lanes]
     for k in 0..lanes { ends[k] = bytes[header_size + k] }
@@ -55,7 +69,23 @@ internal inline fn is_usual_and_sound(
 
 // Each mask has a bit for each lane. The lanes from `count` on hold bytes from beyond the table.
 inline fn lanes_are_sound(in_order: u16, number_sized: u16, count: Size, text_count: Size) -> Bool {
+  require text_count <= count
+
+  claim if result { count <= lanes }
+  claim every k in 0..16 {
+    if result and k < count {
+      has_bit(in_order, k) and (k < text_count or has_bit(number_sized, k))
+    }
+  }
+
   if count > lanes { return false }
   sound = in_order & (number_sized | first_lanes[text_count])
   first_lanes[count] & ~sound == 0
+}
+
+// Whether the width and the count of texts are those that the bytes give.
+internal spec fn describes(bytes: [u8], width: Int, count: Int, text_count: Int) -> Bool {
+  width == meaning.width(bytes)
+    and text_count == meaning.set_below(bytes, 120)
+    and text_count <= count
 }

@@ -52,8 +52,8 @@ pub fn Record.read(bytes: [u8]) -> Record fails Damaged {
 
 // The same as `read`, but for a record that other bytes may follow. It ends at `result.bytes.size`.
 pub inline fn Record.read_first(bytes: [u8]) -> Record fails Damaged {
-  tested claim succeeds == meaning.begins_with_record(bytes)
-  tested claim if succeeds { result.bytes == bytes[..meaning.record_size(bytes)] }
+  claim succeeds == meaning.begins_with_record(bytes)
+  claim if succeeds { result.bytes == bytes[..meaning.record_size(bytes)] }
   claim never allocates
 
   if bytes.size < header_size { fail :truncated }
@@ -120,6 +120,7 @@ pub fn Record.has_number(self, attribute: NumberAttribute) -> Bool {
   claim result == meaning.is_set(@bytes, 120 + Int(attribute))
   claim never allocates
 
+  proof bitmap.counts_stored_bits(@bytes, attribute.bit())
   @present.has(attribute.bit())
 }
 
@@ -144,7 +145,7 @@ inline fn boundary(bytes: [u8], width: OffsetWidth, count: Size) -> Size {
   proved require meaning.has_table(bytes), width == meaning.width(bytes)
   proved require count <= meaning.set_below(bytes, 200)
 
-  tested claim result == meaning.boundary(bytes, count)
+  claim result == meaning.boundary(bytes, count)
 
   if count == 0 { return 0 }
   if width == 1 { return bytes[width_at + count] }
