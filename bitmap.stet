@@ -54,10 +54,14 @@ internal type BitQueue { first: Bit, low: u64, high: u64 }
 const split = first_number_bit - 64
 
 internal fn Bitmap.text_bits(self) -> BitQueue {
+  claim result.holds_just(self, 0, first_number_bit)
+
   BitQueue { first: 0, low: @words[0], high: @words[1] & (mask_of(split) - 1) }
 }
 
 internal fn Bitmap.number_bits(self) -> BitQueue {
+  claim result.holds_just(self, first_number_bit, attribute_count)
+
   BitQueue {
     first: first_number_bit,
     low: (@words[1] >> split) | (@words[2] <<% (64 - split)),
@@ -67,6 +71,13 @@ internal fn Bitmap.number_bits(self) -> BitQueue {
 
 // Removes the lowest bit, and returns it.
 internal inline fn BitQueue.pop(edit self) -> Int? {
+  claim if result is some(bit) { (old self).has(bit) }
+  claim every other in 0..400 {
+    if (old self).has(other) { result is some(bit) and bit <= other }
+  }
+
+  claim every other in 0..400 { @has(other) == ((old self).has(other) and result != other) }
+
   if @low != 0 { return @first + pop_lowest(edit @low) }
   if @high != 0 { return @first + 64 + pop_lowest(edit @high) }
   none
@@ -76,12 +87,30 @@ internal inline fn BitQueue.pop(edit self) -> Int? {
 internal inline fn pop_lowest(edit word: u64) -> Int {
   require word != 0
 
+  claim 0 <= result < 64 and has_bit(old word, result)
+  claim every k in 0..64 {
+    if k < result { not has_bit(old word, k) }
+  }
+
+  claim every k in 0..64 { has_bit(word, k) == (has_bit(old word, k) and k != result) }
+
   position = word.trailing_zeros()
   word &= word - 1
   position
 }
 
 // The rest of this file is only for the proofs.
+
+internal spec fn BitQueue.has(self, bit: Int) -> Bool {
+  has_bit(@low, bit - @first) or has_bit(@high, bit - @first - 64)
+}
+
+// Whether the queue has the bitmap's set bits from `from` up to `limit`, and no others.
+internal spec fn BitQueue.holds_just(self, bitmap: Bitmap, from: Int, limit: Int) -> Bool {
+  every bit in 0..400 {
+    @has(bit) == (from <= bit < limit and bit < 200 and bitmap.has(bit))
+  }
+}
 
 // Counting with whole words gives the same answers as going through the stored bits one at a time.
 internal proof fn counts_stored_bits(bytes: [u8], bit: Bit) {

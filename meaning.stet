@@ -64,6 +64,10 @@ pub spec fn between(bytes: [u8], start: Int, end: Int) -> [u8] {
   if 0 <= start <= end <= bytes.size { bytes[start..end] } else { [] }
 }
 
+pub spec fn none_set(bytes: [u8], from: Int, limit: Int) -> Bool {
+  every bit in from..limit { not is_set(bytes, bit) }
+}
+
 // The rest of this file is lemmas about those definitions.
 
 pub proof fn value_is_inside(bytes: [u8], bit: Int) {
@@ -79,7 +83,15 @@ pub proof fn value_is_inside(bytes: [u8], bit: Int) {
   boundaries_grow(bytes, place + 1, set_below(bytes, 200))
 }
 
-proof fn boundaries_grow(bytes: [u8], low: Int, high: Int) {
+pub proof fn clear_bits_add_nothing(bytes: [u8], from: Int, limit: Int) {
+  require 0 <= from <= limit, none_set(bytes, from, limit)
+
+  claim set_below(bytes, limit) == set_below(bytes, from)
+
+  if from < limit { clear_bits_add_nothing(bytes, from, limit - 1) }
+}
+
+pub proof fn boundaries_grow(bytes: [u8], low: Int, high: Int) {
   require begins_with_record(bytes), 0 <= low <= high <= set_below(bytes, 200)
 
   decreases high - low

@@ -6,7 +6,7 @@ must not panic
 part listing
 
 import hint
-import ./attributes { Bit, NumberAttribute, TextAttribute, first_number_bit }
+import ./attributes { Bit, NumberAttribute, TextAttribute, attribute_count, first_number_bit }
 import ./bitmap { BitQueue, Bitmap }
 import ./layout { OffsetWidth, header_size, width_at }
 import ./meaning
