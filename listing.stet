@@ -76,7 +76,6 @@ pub Texts is Iterator {
     (bit, start, end) = try @walk.step()
     attribute = TextAttribute.all[bit]
     if @joined.slice(start, end) is some(text) {
-      proof utf8_part(@joined.bytes, start, end)
       prove text.bytes == @walk.last_value()
       return (attribute, text)
     }

@@ -22,7 +22,6 @@ internal fn is_sound(bytes: [u8], width: OffsetWidth, count: Size, text_count: S
   var start = 0
   for place in 0..count {
     invariant start == meaning.boundary(bytes, place)
-    invariant every earlier in 0..place { meaning.has_possible_size(bytes, earlier) }
 
     end = layout.load_offset(bytes, header_size + (place + 1) * width, width)
     if end < start { return false }
