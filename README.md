@@ -53,10 +53,22 @@ catalogue is just its records end to end, so one that's cut exactly between two 
 catalogue, and bytes lost from its middle can go unnoticed. Keep a checksum with it if that can happen.
 
 ## Speed
-test/million.stet makes up a million specimens with about 7.5 attributes each, which take 78 MB. On
-one core, making and encoding them took 0.16 s, a query by genus and elevation 0.03 s, and asking
-every record for all 200 attributes 0.26 s. To time it yourself:
-`stet build test/million.stet -o tmp/million && tmp/million`.
+test/spreadsheet.stet times a million specimens of 6 to 12 attributes each, which take 155 MB. These
+are its best times on one core:
+
+| Job | Time |
+|-|-|
+| Encode them, with one `Specimen` that's reused | 95 ms |
+| Check every record | 11 ms |
+| Query them by two or three attributes | 21 ms |
+| Read out every value, by `texts()` and `numbers()` | 68 ms |
+| Write them anew, with one in seven corrected | 50 ms |
+
+To time it yourself: `stet build test/spreadsheet.stet -o tmp/spreadsheet && tmp/spreadsheet 10`.
+Asking each record for all 200 attributes takes four times as long as listing the ones that it has.
+Checking is quickest for a record with up to 16 attributes and under 64 KB of values.
+
+A `Specimen` takes about 700 bytes at this size, so keep many specimens as records instead.
 
 ## What's proved
 These hold for any bytes, and are proved against the plain statement of the layout in meaning.stet.
@@ -65,11 +77,14 @@ These hold for any bytes, and are proved against the plain statement of the layo
 - A record that's cut short anywhere is refused, by both `read` and `read_first`.
 - An attribute reads as missing exactly when its bit is clear. Otherwise its value is the one that
   the layout gives it, unless that's a text that isn't UTF-8, which fails.
-- Checking a record, reading its attributes and going through a catalogue never panic or allocate.
+- `texts()` and `numbers()` give each attribute that's present once, in the order of their bits, with
+  those same values. `texts()` fails just where a text isn't UTF-8.
+- Checking a record, reading or listing its attributes and going through a catalogue never panic or
+  allocate.
 
 ## What's only tested
 The writer isn't proved, so nor is the rule that whatever is written reads back the same. It's tested
 on generated changes, against a slow version of the format in plain.tests, and on the million
 specimens. The writer's indexes are checked as it runs. Also only tested are a record's size, which
-kind of `Damaged` a refusal gives, the order of the attributes, and that `Records` yields each record
-in turn.
+kind of `Damaged` a refusal gives, which attribute a `NotUtf8` names, the order of the attributes,
+and that `Records` yields each record in turn.
