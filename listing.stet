@@ -81,7 +81,6 @@ pub Texts is Iterator {
     }
 
     // Some text in the record is damaged, though it may not be this one.
-    hint.cold_path()
     Record { bytes, values_at, .. } = @walk.record
     (attribute, bytes[values_at + start..values_at + end].utf8() else fail NotUtf8 { attribute })
   }

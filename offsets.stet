@@ -1,6 +1,5 @@
 // Checks a record's table of offsets, which is most of the work of going through a catalogue.
 
-import hint
 import masks
 import ./layout { NumberSize, OffsetWidth, header_size }
 import ./meaning
@@ -18,7 +17,6 @@ internal fn is_sound(bytes: [u8], width: OffsetWidth, count: Size, text_count: S
 
   claim result == every place in 0..count { meaning.has_possible_size(bytes, place) }
 
-  hint.no_inline()
   var start = 0
   for place in 0..count {
     invariant start == meaning.boundary(bytes, place)

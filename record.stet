@@ -5,7 +5,6 @@ must not panic
 
 part listing
 
-import hint
 import ./attributes { Bit, NumberAttribute, TextAttribute, attribute_count, first_number_bit }
 import ./bitmap { BitQueue, Bitmap }
 import ./layout { OffsetWidth, header_size, width_at }
@@ -65,7 +64,6 @@ pub inline fn Record.read_first(bytes: [u8]) -> Record fails Damaged {
   text_count = present.count_before(first_number_bit)
   values_at = header_size + count * width
   if not offsets.is_usual_and_sound(bytes, width, count, text_count) {
-    hint.cold_path()
     if values_at > bytes.size { fail :truncated }
     if not offsets.is_sound(bytes, width, count, text_count) { fail :bad_offset }
   }

@@ -1,6 +1,5 @@
 // Assembles a specimen's attributes, and writes them as a record.
 
-import hint
 import ./attributes { Bit, NumberAttribute, TextAttribute, attribute_count }
 import ./bitmap { Bitmap }
 import ./layout { OffsetWidth, header_size, width_at }
@@ -42,13 +41,13 @@ pub fn Specimen.new() -> Specimen {
 }
 
 // Sets an attribute, in place of any value that it had. An empty text counts as a value.
-pub fn Specimen.set_text(edit self, attribute: TextAttribute, text: Str) {
+pub inline fn Specimen.set_text(edit self, attribute: TextAttribute, text: Str) {
   start = @make_room(attribute.bit(), text.size)
   copy_text(text.bytes, edit @values[start..start + text.size])
 }
 
 // Sets an attribute, in place of any value that it had. Zero counts as a value.
-pub fn Specimen.set_number(edit self, attribute: NumberAttribute, number: Int) {
+pub inline fn Specimen.set_number(edit self, attribute: NumberAttribute, number: Int) {
   start = @make_room(attribute.bit(), layout.number_size(number))
   @values.store_le64(start, u64.wrap(number))
 }
@@ -129,10 +128,7 @@ inline fn Specimen.append_value(self, span: Span, edit output: List<u8>) {
 
 // Gives the attribute a new value of this size, and returns where its bytes have to go.
 inline fn Specimen.make_room(edit self, bit: Bit, size: Size) -> Size {
-  if @present.has(bit) {
-    hint.cold_path()
-    return @make_room_again(@slots[bit], size)
-  }
+  if @present.has(bit) { return @make_room_again(@slots[bit], size) }
 
   span = @reserve(size)
   @present.add(bit)
@@ -142,8 +138,6 @@ inline fn Specimen.make_room(edit self, bit: Bit, size: Size) -> Size {
 }
 
 fn Specimen.make_room_again(edit self, slot: u8, size: Size) -> Size {
-  hint.no_inline()
-
   // The old value is given up first, so that its memory can go to the new one.
   @wasted += replace(edit @spans[slot].size, 0)
   span = @reserve(size)
@@ -152,10 +146,7 @@ fn Specimen.make_room_again(edit self, slot: u8, size: Size) -> Size {
 }
 
 inline fn Specimen.reserve(edit self, size: Size) -> Span {
-  if @used + size + block_size > @values.size {
-    hint.cold_path()
-    @grow(size)
-  }
+  if @used + size + block_size > @values.size { @grow(size) }
 
   start = @used
   @used += size
@@ -164,7 +155,6 @@ inline fn Specimen.reserve(edit self, size: Size) -> Span {
 
 // Takes enough extra that a typical specimen only has to grow once.
 fn Specimen.grow(edit self, size: Size) {
-  hint.no_inline()
   if @wasted > @values_size() { @drop_waste() }
   @values.grow_to(@used + size + 6 * block_size, 0)
   @spans.reserve(12)
