@@ -3,6 +3,7 @@
 
 must not panic
 
+import ./meaning
 import ./record { Damaged, Record }
 
 const prefetch_distance = 4096
@@ -10,12 +11,32 @@ const prefetch_distance = 4096
 // `position` is where the next record starts. After a failure, that's the damaged one.
 pub type Records { bytes: [u8], pub readonly position: Size } where position <= bytes.size
 
-pub fn Records.new(bytes: [u8]) -> Records { Records { bytes, position: 0 } }
+pub fn Records.new(bytes: [u8]) -> Records {
+  claim result.bytes == bytes and result.position == 0
+  claim never allocates
+
+  Records { bytes, position: 0 }
+}
+
+internal spec fn Records.catalogue(self) -> [u8] { @bytes }
 
 // It doesn't move past a damaged record, whose end can't be known.
 pub Records is Iterator {
   inline fn next(edit self) -> Record? fails Damaged {
+    spec rest = (old @bytes)[old @position..]
+
+    claim @bytes == old @bytes
+    claim fails == (rest.size > 0 and not meaning.begins_with_record(rest))
+    claim if succeeds { (result is none) == (rest.size == 0) }
+    claim if succeeds and result is some(given) {
+      given.bytes == rest[..meaning.record_size(rest)]
+        and @position == old @position + given.bytes.size
+    } else {
+      @position == old @position
+    }
+
     claim never allocates
+    claim terminates
 
     if @position == @bytes.size { return none }
 

@@ -40,3 +40,15 @@ test "a loop stops with the failure of a damaged record" {
   bytes[28 + 25] = 0
   expect Records(bytes).count() fails :bad_width
 }
+
+test "a large catalogue that's cut short in its last record is refused too" {
+  var specimen = Specimen.new()
+  specimen.set_text(:remarks, "x".repeat(200_000))
+  large = specimen.encode()
+  bytes = large + three_records()
+  for kept in 1..28 {
+    var records = Records(bytes[..large.size + kept])
+    expect (try records.next()).bytes == large
+    expect records.next() fails :truncated
+  }
+}
