@@ -26,9 +26,17 @@ internal fn Bitmap.store(self, edit bytes: [u8]) {
 
 internal fn Bitmap.has(self, bit: Bit) -> Bool { (@words[bit / 64] >> (bit % 64)) & 1 != 0 }
 
-internal fn Bitmap.add(edit self, bit: Bit) { @words[bit / 64] |= mask_of(bit) }
+internal fn Bitmap.add(edit self, bit: Bit) {
+  claim every other in 0..200 { @has(other) == (other == bit or (old self).has(other)) }
 
-internal fn Bitmap.remove(edit self, bit: Bit) { @words[bit / 64] &= ~mask_of(bit) }
+  @words[bit / 64] |= mask_of(bit)
+}
+
+internal fn Bitmap.remove(edit self, bit: Bit) {
+  claim every other in 0..200 { @has(other) == (other != bit and (old self).has(other)) }
+
+  @words[bit / 64] &= ~mask_of(bit)
+}
 
 internal fn Bitmap.count(self) -> Size {
   @words[0].count_ones() + @words[1].count_ones() + @words[2].count_ones() + @words[3].count_ones()

@@ -82,6 +82,6 @@ test "changing a specimen over and over keeps its other values, in bounded memor
     pair.apply(:set_edge_number(i % 3, -1000 * i))
     pair.apply(:remove_edge_number(i % 2))
     expect pair.specimen.encode() == plain.encode(pair.model)
-    expect pair.specimen.values.size <= 400
+    expect pair.specimen.values.bytes.size <= 400
   }
 }

@@ -1,0 +1,213 @@
+// Holds a specimen's values in one buffer, each under a slot number, while it's being filled in.
+
+must not panic
+
+import ./layout
+import ./meaning
+
+// A copy whose size varies takes branches that the processor often guesses wrongly. So a short
+// value is appended to the output as a whole block, and the excess is cut off.
+internal const block_size = 32
+
+// Where a slot's value is in `bytes`.
+type Span { start: Size, size: Size }
+
+// The values stay in the order that they were set. They lie in the first `used` bytes, of which
+// `wasted` belong to values that have since been replaced or removed.
+internal type Values {
+  internal readonly bytes: List<u8>,
+  used: Size,
+  wasted: Size,
+  spans: List<Span>,
+}
+  claim @used <= @bytes.size
+  claim @used - @wasted == @spans.sum(span => span.size)
+  claim every span in @spans { span.start + span.size <= @used }
+
+  // A whole block can be read from wherever a value starts.
+  claim @spans.size == 0 or @used + block_size <= @bytes.size
+
+internal fn Values.new() -> Values {
+  claim result.count() == 0
+
+  Values { bytes: [], used: 0, wasted: 0, spans: [] }
+}
+
+// The slots are numbered from 0 up to this.
+internal fn Values.count(self) -> Size { @spans.size }
+
+internal fn Values.total_size(self) -> Size { @used - @wasted }
+
+// Removes every slot, and keeps the memory.
+internal fn Values.clear(edit self) {
+  claim @count() == 0 and @total_size() == 0
+
+  @used = 0
+  @wasted = 0
+  @spans.clear()
+}
+
+// Adds a slot with room for a value of this size, and returns where its bytes have to go.
+internal inline fn Values.add(edit self, size: Size) -> Size {
+  proved require size <= Size.max_items()
+
+  claim @count() == (old self).count() + 1 and @total_size() == (old self).total_size() + size
+  claim @is_newest((old self).count(), result, size) and @keeps(old self, (old self).count())
+
+  @reserve(size)
+  start = @used
+  @used += size
+  @spans.push(Span { start, size })
+  start
+}
+
+// The same as `add`, but the room takes the place of a slot's value.
+internal fn Values.renew(edit self, slot: u8, size: Size) -> Size {
+  proved require slot < @count(), size <= Size.max_items()
+
+  claim @count() == (old self).count()
+  claim @total_size() == (old self).total_size() - (old self).get(slot).size + size
+  claim @is_newest(slot, result, size) and @keeps(old self, slot)
+
+  // The old value is given up first, so that its memory can go to the new one.
+  @wasted += replace(edit @spans[slot].size, 0)
+  @reserve(size)
+  start = @used
+  @used += size
+  @spans[slot] = Span { start, size }
+  start
+}
+
+// Each later slot moves down by one.
+internal fn Values.remove(edit self, slot: u8) {
+  proved require slot < @count()
+
+  claim @count() == (old self).count() - 1
+  claim @total_size() == (old self).total_size() - (old self).get(slot).size
+  claim every other in 0..@count() {
+    @get(other) == (old self).get(if other < slot { other } else { other + 1 })
+  }
+
+  @wasted += @spans.remove(slot).size
+}
+
+// Fills in the room that was just made.
+internal inline fn Values.put_text(edit self, slot: ProofOnly<Int>, start: Size, text: [u8]) {
+  proved require @is_newest(slot, start, text.size)
+
+  claim @count() == (old self).count() and @total_size() == (old self).total_size()
+  claim @get(slot) == text and @keeps(old self, slot)
+
+  copy_text(text, edit @bytes[start..start + text.size])
+}
+
+// The same for a number. Its unwanted high bytes fall among the spare ones.
+internal inline fn Values.put_number(edit self, slot: ProofOnly<Int>, start: Size, number: Int) {
+  proved require @is_newest(slot, start, layout.number_size(number))
+
+  claim @count() == (old self).count() and @total_size() == (old self).total_size()
+  claim @get(slot).size == (old self).get(slot).size and @keeps(old self, slot)
+
+  @bytes.store_le64(start, u64.wrap(number))
+}
+
+internal inline fn Values.append_to(self, slot: u8, edit output: List<u8>) {
+  proved require slot < @count()
+
+  claim output == old output + @get(slot)
+
+  span = @spans[slot]
+  end = output.size + span.size
+  if span.size <= block_size {
+    output.extend(@bytes[span.start..span.start + block_size])
+  } else {
+    output.extend(@bytes[span.start..span.start + span.size])
+  }
+
+  output.truncate(end)
+}
+
+inline fn Values.reserve(edit self, size: Size) {
+  proved require size <= Size.max_items()
+
+  claim @used + size + block_size <= @bytes.size and @has_values_of(old self)
+
+  if @used + size + block_size > @bytes.size { @grow(size) }
+}
+
+// Takes enough extra that a typical specimen only has to grow once.
+fn Values.grow(edit self, size: Size) {
+  proved require size <= Size.max_items()
+
+  claim @used + size + block_size <= @bytes.size and @has_values_of(old self)
+
+  if @wasted > @total_size() { @drop_waste() }
+  @bytes.grow_to(@used + size + 6 * block_size, 0)
+  @spans.reserve(12)
+}
+
+fn Values.drop_waste(edit self) {
+  claim @has_values_of(old self)
+
+  var kept = List<u8>()
+  kept.reserve(@total_size() + 8 * block_size)
+  for at, edit span in @spans {
+    invariant kept.size == (old @spans)[..at].sum(each => each.size)
+    invariant every slot in 0..@spans.size { @spans[slot].size == (old @spans)[slot].size }
+    invariant every slot in 0..at {
+      @spans[slot].start + @spans[slot].size <= kept.size
+        and kept[@spans[slot].start..@spans[slot].start + @spans[slot].size] == (old self).get(slot)
+    }
+
+    start = replace(edit span.start, kept.size)
+    kept.extend(@bytes[start..start + span.size])
+  }
+
+  @used = kept.size
+  @wasted = 0
+  kept.grow_by(block_size, 0)
+  @bytes = kept
+}
+
+// A block can't be copied from a caller's text, which has no bytes to spare. But four overlapping
+// pieces cover any size from 4 to 16, so most names take the same branch.
+inline fn copy_text(from: [u8], edit to: [u8]) {
+  require from.size == to.size
+
+  claim to == from
+
+  if 4 <= from.size <= 16 {
+    step = from.size / 8 * 4
+    last = from.size - 4
+    to.store_le32(0, from.load_le32(0))
+    to.store_le32(step, from.load_le32(step))
+    to.store_le32(last - step, from.load_le32(last - step))
+    to.store_le32(last, from.load_le32(last))
+  } else {
+    to.copy_from(from)
+  }
+}
+
+// The rest of this file is only for the proofs.
+
+internal spec fn Values.get(self, slot: Int) -> [u8] {
+  span = @spans.get(slot) else return []
+  meaning.between(@bytes, span.start, span.start + span.size)
+}
+
+// Whether the slot's value lies here, after all the others.
+internal spec fn Values.is_newest(self, slot: Int, start: Int, size: Int) -> Bool {
+  0 <= slot < @spans.size
+    and @spans[slot].start == start
+    and @spans[slot].size == size
+    and every other, span in @spans { other == slot or span.start + span.size <= start }
+}
+
+// Whether each of the earlier slots has the value that it had, apart from one.
+internal spec fn Values.keeps(self, earlier: Values, changed: Int) -> Bool {
+  every slot in 0..earlier.spans.size { slot == changed or @get(slot) == earlier.get(slot) }
+}
+
+spec fn Values.has_values_of(self, earlier: Values) -> Bool {
+  @count() == earlier.count() and @total_size() == earlier.total_size() and @keeps(earlier, -1)
+}
