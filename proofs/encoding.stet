@@ -1,0 +1,116 @@
+// The steps by which encoding.stet shows that a record reads back.
+
+part of encoding
+
+// What's below one limit is the start of what's below a higher one.
+proof fn parts_grow(contents: Contents, offset_width: Int, low: Int, high: Int) {
+  require 0 <= low <= high
+
+  decreases high - low
+
+  claim count_below(contents, low) <= count_below(contents, high)
+  claim values_below(contents, low).is_prefix_of(values_below(contents, high))
+  claim table_below(contents, offset_width, low)
+    .is_prefix_of(table_below(contents, offset_width, high))
+
+  if low < high { parts_grow(contents, offset_width, low, high - 1) }
+}
+
+proof fn table_size(contents: Contents, offset_width: Int, limit: Int) {
+  require offset_width >= 0
+
+  claim table_below(contents, offset_width, limit).size
+    == count_below(contents, limit) * offset_width
+
+  if limit > 0 { table_size(contents, offset_width, limit - 1) }
+}
+
+proof fn header_has_bit(contents: Contents, offset_width: Int, bit: Int) {
+  require 0 <= bit < 200
+
+  claim meaning.is_set(header(contents, offset_width), bit) == has(contents, bit) by {
+    cases bit % 8
+  }
+}
+
+proof fn counts_agree(contents: Contents, bytes: [u8], limit: Int) {
+  require 0 <= limit <= 200,
+    every bit in 0..200 { meaning.is_set(bytes, bit) == has(contents, bit) }
+
+  claim meaning.set_below(bytes, limit) == count_below(contents, limit)
+
+  if limit > 0 { counts_agree(contents, bytes, limit - 1) }
+}
+
+proof fn has_its_header(contents: Contents) {
+  spec bytes = record(contents)
+  spec offset_width = width(values_below(contents, 200).size)
+
+  claim meaning.width(bytes) == offset_width and meaning.has_table(bytes)
+  claim every bit in 0..200 { meaning.is_set(bytes, bit) == has(contents, bit) }
+  claim every limit in 0..=200 {
+    meaning.set_below(bytes, limit) == count_below(contents, limit)
+  }
+
+  claim meaning.values_start(bytes) == 26 + table_below(contents, offset_width, 200).size
+
+  prove every bit in 0..200 { meaning.is_set(bytes, bit) == has(contents, bit) } by {
+    header_has_bit(contents, offset_width, bit)
+  }
+
+  prove every limit in 0..=200 {
+    meaning.set_below(bytes, limit) == count_below(contents, limit)
+  } by {
+    counts_agree(contents, bytes, limit)
+  }
+
+  table_size(contents, offset_width, 200)
+}
+
+proof fn has_its_boundary(contents: Contents, limit: Int) {
+  require 0 <= limit <= 200, values_below(contents, 200).size < 1 << 56
+
+  claim meaning.boundary(record(contents), count_below(contents, limit))
+    == values_below(contents, limit).size
+
+  if limit == 0 { return }
+  if not has(contents, limit - 1) {
+    has_its_boundary(contents, limit - 1)
+    return
+  }
+
+  spec offset_width = width(values_below(contents, 200).size)
+  spec end = 26 + count_below(contents, limit) * offset_width
+  spec size = values_below(contents, limit).size
+  has_its_header(contents)
+  parts_grow(contents, offset_width, limit, 200)
+  table_size(contents, offset_width, limit)
+  prove size < pow256(offset_width) by { cases offset_width }
+  prove record(contents)[end - offset_width..end] == low_bytes(size, offset_width)
+}
+
+proof fn has_its_value(contents: Contents, bit: Int) {
+  require 0 <= bit < 200, has(contents, bit), values_below(contents, 200).size < 1 << 56
+
+  claim meaning.value(record(contents), bit) == value(contents, bit)
+
+  has_its_header(contents)
+  has_its_boundary(contents, bit)
+  has_its_boundary(contents, bit + 1)
+  parts_grow(contents, 1, bit + 1, 200)
+}
+
+proof fn sizes_are_possible(contents: Contents, limit: Int) {
+  require is_valid(contents), 0 <= limit <= 200, values_below(contents, 200).size < 1 << 56
+
+  claim every place in 0..count_below(contents, limit) {
+    meaning.has_possible_size(record(contents), place)
+  }
+
+  if limit == 0 { return }
+  sizes_are_possible(contents, limit - 1)
+  has_its_header(contents)
+  has_its_boundary(contents, limit - 1)
+  has_its_boundary(contents, limit)
+  if limit <= 120 { parts_grow(contents, 1, limit, 120) }
+}
