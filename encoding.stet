@@ -8,6 +8,8 @@ import ./meaning
 // For each of the 200 bits, that attribute's bytes, or none if it's missing.
 pub type Contents = List<List<u8>?>
 
+pub spec fn nothing() -> Contents { range_list(0, 200).map(_ => none) }
+
 pub spec fn is_valid(contents: Contents) -> Bool {
   contents.size == 200 and every bit in 120..200 {
     not has(contents, bit) or 1 <= value(contents, bit).size <= 8
@@ -136,4 +138,26 @@ pub proof fn number_reads_back(number: Int) {
   little_endian_push(bytes[..bytes.size - 1], bytes[bytes.size - 1])
   prove bytes[..bytes.size - 1] + [bytes[bytes.size - 1]] == bytes
   prove meaning.twos_complement(bytes) == number by { cases number_size(number) }
+}
+
+// Changing one attribute changes the count and the size by that attribute's share.
+pub proof fn one_change(contents: Contents, bit: Int, stored: List<u8>?, limit: Int) {
+  require 0 <= bit < contents.size
+
+  spec changed = contents.with_item_at(bit, stored)
+
+  claim count_below(changed, limit)
+    == count_below(contents, limit)
+      + if bit < limit { Int(has(changed, bit)) - Int(has(contents, bit)) } else { 0 }
+  claim values_below(changed, limit).size
+    == values_below(contents, limit).size
+      + if bit < limit { value(changed, bit).size - value(contents, bit).size } else { 0 }
+
+  if limit > 0 { one_change(contents, bit, stored, limit - 1) }
+}
+
+pub proof fn nothing_takes_no_room(limit: Int) {
+  claim count_below(nothing(), limit) == 0 and values_below(nothing(), limit).size == 0
+
+  if limit > 0 { nothing_takes_no_room(limit - 1) }
 }

@@ -12,6 +12,7 @@
 // short could otherwise pass for a whole one with narrower offsets.
 
 import ./bitmap
+import ./encoding
 import ./meaning
 
 internal const width_at = bitmap.stored_size
@@ -31,8 +32,28 @@ internal fn offset_width(size: Size) -> OffsetWidth {
 
 // Returns the fewest bytes that can hold the number with its sign.
 internal fn number_size(number: Int) -> NumberSize {
+  claim result == encoding.number_size(number)
+
   magnitude = if number < 0 { ~number } else { number }
   magnitude.bit_width() / 8 + 1
+}
+
+// This stores all eight bytes, so the ones beyond the number's size have to be spare.
+internal inline fn store_number(edit bytes: [u8], at: Size, number: Int) {
+  require at + 8 <= bytes.size
+
+  spec size = encoding.number_size(number)
+
+  claim bytes[at..at + size] == encoding.number_bytes(number)
+  claim bytes[..at] == (old bytes)[..at]
+
+  bytes.store_le64(at, u64.wrap(number))
+  prove little_endian(bytes[at..at + size])
+      == if number < 0 { number + pow256(size) } else { number } by {
+    cases size
+  }
+
+  proof little_endian_same(bytes[at..at + size], encoding.number_bytes(number))
 }
 
 // Each of these loads the eight bytes that finish at `end`, and shifts out the ones that come

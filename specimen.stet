@@ -2,6 +2,7 @@
 
 import ./attributes { Bit, NumberAttribute, TextAttribute, attribute_count }
 import ./bitmap { Bitmap }
+import ./encoding { Contents }
 import ./layout { OffsetWidth, header_size, width_at }
 import ./values { Values, block_size }
 
@@ -16,9 +17,18 @@ pub type Specimen {
 
   // For each attribute that's present, its slot in `values`.
   slots: [u8; attribute_count],
+
+  // What the fields above amount to. The claims of each call are in terms of this.
+  internal readonly contents: ProofOnly<Contents>,
 }
+  claim encoding.is_valid(@contents)
+  claim @values.count() == encoding.count_below(@contents, 200)
+  claim @values.total_size() == encoding.values_below(@contents, 200).size
+  claim every bit in 0..200 { @present.has(bit) == encoding.has(@contents, bit) }
   claim every bit in 0..200 {
-    if @present.has(bit) { @slots[bit] < @values.count() }
+    if @present.has(bit) {
+      @slots[bit] < @values.count() and @values.get(@slots[bit]) == encoding.value(@contents, bit)
+    }
   }
 
   // No two attributes share a slot.
@@ -29,31 +39,63 @@ pub type Specimen {
   }
 
 pub fn Specimen.new() -> Specimen {
-  Specimen { present: Bitmap.empty(), values: Values.new(), slots: [0; attribute_count] }
+  claim result.contents == encoding.nothing()
+
+  proof encoding.nothing_takes_no_room(200)
+  Specimen {
+    present: Bitmap.empty(),
+    values: Values.new(),
+    slots: [0; attribute_count],
+    contents: proof_only(encoding.nothing()),
+  }
 }
 
 // Sets an attribute, in place of any value that it had. An empty text counts as a value.
 pub inline fn Specimen.set_text(edit self, attribute: TextAttribute, text: Str) {
-  start = @make_room(attribute.bit(), text.size)
-  @values.put_text(proof_only(@slots[attribute.bit()]), start, text.bytes)
+  claim @contents == (old @contents).with_item_at(Int(attribute), text.bytes)
+
+  bit = attribute.bit()
+  start = @make_room(bit, text.size)
+  @values.put_text(proof_only(@slots[bit]), start, text.bytes)
+  proof encoding.one_change(@contents, bit, text.bytes, 200)
+  @contents = proof_only(@contents.with_item_at(bit, text.bytes))
 }
 
 // Sets an attribute, in place of any value that it had. Zero counts as a value.
 pub inline fn Specimen.set_number(edit self, attribute: NumberAttribute, number: Int) {
-  start = @make_room(attribute.bit(), layout.number_size(number))
-  @values.put_number(proof_only(@slots[attribute.bit()]), start, number)
+  spec stored = encoding.number_bytes(number)
+
+  claim @contents == (old @contents).with_item_at(120 + Int(attribute), stored)
+
+  bit = attribute.bit()
+  start = @make_room(bit, layout.number_size(number))
+  @values.put_number(proof_only(@slots[bit]), start, number)
+  proof encoding.one_change(@contents, bit, stored, 200)
+  @contents = proof_only(@contents.with_item_at(bit, stored))
 }
 
 // Makes an attribute missing, if it isn't already.
-pub fn Specimen.remove_text(edit self, attribute: TextAttribute) { @remove(attribute.bit()) }
+pub fn Specimen.remove_text(edit self, attribute: TextAttribute) {
+  claim @contents == (old @contents).with_item_at(Int(attribute), none)
+
+  @remove(attribute.bit())
+}
 
 // Makes an attribute missing, if it isn't already.
-pub fn Specimen.remove_number(edit self, attribute: NumberAttribute) { @remove(attribute.bit()) }
+pub fn Specimen.remove_number(edit self, attribute: NumberAttribute) {
+  claim @contents == (old @contents).with_item_at(120 + Int(attribute), none)
+
+  @remove(attribute.bit())
+}
 
 // Makes every attribute missing, and keeps the memory for the next specimen.
 pub fn Specimen.clear(edit self) {
+  claim @contents == encoding.nothing()
+
   @present = Bitmap.empty()
   @values.clear()
+  proof encoding.nothing_takes_no_room(200)
+  @contents = proof_only(encoding.nothing())
 }
 
 // Returns the specimen's record.
@@ -107,21 +149,33 @@ inline fn Specimen.append(self, width: OffsetWidth, edit output: List<u8>) {
 
 // Gives the attribute a new value of this size, and returns where its bytes have to go.
 inline fn Specimen.make_room(edit self, bit: Bit, size: Size) -> Size {
-  proved require size <= Size.max_items()
+  proved require size <= Size.max_items(), bit < 120 or 1 <= size <= 8
 
+  claim @contents == (old @contents).with_item_at(bit, @values.get(@slots[bit]))
   claim @values.is_newest(@slots[bit], result, size)
 
-  if @present.has(bit) { return @values.renew(@slots[bit], size) }
+  start = if @present.has(bit) {
+    @values.renew(@slots[bit], size)
+  } else {
+    @present.add(bit)
+    @slots[bit] = u8(@values.count())
+    @values.add(size)
+  }
 
-  @present.add(bit)
-  @slots[bit] = u8(@values.count())
-  @values.add(size)
+  spec room = @values.get(@slots[bit])
+  proof encoding.one_change(@contents, bit, room, 200)
+  @contents = proof_only(@contents.with_item_at(bit, room))
+  start
 }
 
 fn Specimen.remove(edit self, bit: Bit) {
+  claim @contents == (old @contents).with_item_at(bit, none)
+
   if not @present.has(bit) { return }
   slot = @slots[bit]
   @values.remove(slot)
   for edit other in @slots { other -= u8(other > slot) }
   @present.remove(bit)
+  proof encoding.one_change(@contents, bit, none, 200)
+  @contents = proof_only(@contents.with_item_at(bit, none))
 }

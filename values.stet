@@ -2,6 +2,7 @@
 
 must not panic
 
+import ./encoding
 import ./layout
 import ./meaning
 
@@ -103,12 +104,12 @@ internal inline fn Values.put_text(edit self, slot: ProofOnly<Int>, start: Size,
 
 // The same for a number. Its unwanted high bytes fall among the spare ones.
 internal inline fn Values.put_number(edit self, slot: ProofOnly<Int>, start: Size, number: Int) {
-  proved require @is_newest(slot, start, layout.number_size(number))
+  proved require @is_newest(slot, start, encoding.number_size(number))
 
   claim @count() == (old self).count() and @total_size() == (old self).total_size()
-  claim @get(slot).size == (old self).get(slot).size and @keeps(old self, slot)
+  claim @get(slot) == encoding.number_bytes(number) and @keeps(old self, slot)
 
-  @bytes.store_le64(start, u64.wrap(number))
+  layout.store_number(edit @bytes, start, number)
 }
 
 internal inline fn Values.append_to(self, slot: u8, edit output: List<u8>) {
