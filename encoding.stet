@@ -161,3 +161,32 @@ pub proof fn nothing_takes_no_room(limit: Int) {
 
   if limit > 0 { nothing_takes_no_room(limit - 1) }
 }
+
+pub proof fn missing_ones_add_nothing(
+  contents: Contents,
+  offset_width: Int,
+  from: Int,
+  limit: Int,
+) {
+  require 0 <= from <= limit, every bit in from..limit { not has(contents, bit) }
+
+  claim count_below(contents, limit) == count_below(contents, from)
+  claim values_below(contents, limit) == values_below(contents, from)
+  claim table_below(contents, offset_width, limit) == table_below(contents, offset_width, from)
+
+  if from < limit {
+    missing_ones_add_nothing(contents, offset_width, from, limit - 1)
+  }
+}
+
+pub proof fn bits_fix_the_header(contents: Contents, bytes: [u8]) {
+  require bytes.size >= 26, every bit in 0..200 { meaning.is_set(bytes, bit) == has(contents, bit) }
+
+  claim bytes[..26] == header(contents, bytes[25])
+
+  prove every at in 0..25 { bytes[at] == bitmap_byte(contents, at) } by {
+    prove every k in 0..8 { has(contents, 8 * at + k) == ((bytes[at] >> k) & 1 == 1) } by {
+      prove meaning.is_set(bytes, 8 * at + k) == has(contents, 8 * at + k)
+    }
+  }
+}

@@ -27,6 +27,8 @@ internal type NumberSize = Int where 1 <= it <= 8
 internal fn offset_width(size: Size) -> OffsetWidth {
   require size < 1 << 56
 
+  claim result == encoding.width(size)
+
   (size | 1).bit_width().ceil_div(8)
 }
 
@@ -36,6 +38,25 @@ internal fn number_size(number: Int) -> NumberSize {
 
   magnitude = if number < 0 { ~number } else { number }
   magnitude.bit_width() / 8 + 1
+}
+
+internal inline fn store_offset(edit bytes: [u8], at: Size, width: OffsetWidth, offset: Size) {
+  require at + width <= bytes.size
+  proved require encoding.width(offset) <= width, offset < 1 << 56
+
+  claim bytes[at..at + width] == encoding.low_bytes(offset, width)
+  claim bytes[..at] == (old bytes)[..at] and bytes[at + width..] == (old bytes)[at + width..]
+
+  for i in 0..width {
+    invariant every k in 0..i { bytes[at + k] == u8.wrap(u64(offset) >> (8 * k)) }
+    invariant every k in 0..bytes.size { at <= k < at + i or bytes[k] == (old bytes)[k] }
+
+    bytes[at + i] = u8.wrap(u64(offset) >> (8 * i))
+  }
+
+  prove little_endian(bytes[at..at + width]) == offset by { cases width }
+  prove offset < pow256(width) by { cases width }
+  proof little_endian_same(bytes[at..at + width], encoding.low_bytes(offset, width))
 }
 
 // This stores all eight bytes, so the ones beyond the number's size have to be spare.

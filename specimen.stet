@@ -1,9 +1,12 @@
 // Assembles a specimen's attributes, and writes them as a record.
 
+must not panic
+
 import ./attributes { Bit, NumberAttribute, TextAttribute, attribute_count }
 import ./bitmap { Bitmap }
 import ./encoding { Contents }
 import ./layout { OffsetWidth, header_size, width_at }
+import ./meaning
 import ./values { Values, block_size }
 
 // The header and a usual table fit in this many bytes, so one copy of a fixed size makes room for
@@ -100,6 +103,8 @@ pub fn Specimen.clear(edit self) {
 
 // Returns the specimen's record.
 pub fn Specimen.encode(self) -> List<u8> {
+  claim result == encoding.record(@contents)
+
   var bytes = List<u8>()
   bytes.reserve_exact(max(@table_end(@width()) + @values.total_size() + block_size, head_size))
   @write(edit bytes)
@@ -108,6 +113,9 @@ pub fn Specimen.encode(self) -> List<u8> {
 
 // Appends the specimen's record.
 pub fn Specimen.write(self, edit output: List<u8>) {
+  claim output == old output + encoding.record(@contents)
+  claim terminates
+
   // This fetches the spare capacity that the next records will be written to.
   for line in 0..3 { output.prefetch(output.size + 1024 + 64 * line) }
 
@@ -124,27 +132,89 @@ fn Specimen.width(self) -> OffsetWidth { layout.offset_width(@values.total_size(
 fn Specimen.table_end(self, width: OffsetWidth) -> Int { header_size + @values.count() * width }
 
 inline fn Specimen.append(self, width: OffsetWidth, edit output: List<u8>) {
+  proved require width == encoding.width(@values.total_size())
+
+  claim output == old output + encoding.record(@contents)
+
+  var offset_at = output.size + header_size
+  @append_head(width, edit output)
+  values_at = output.size
+
+  // The attributes whose bits are below `done` have been written.
+  spec var done = 0
+  spec head = old output + encoding.header(@contents, width)
+  for index in 0..4 {
+    invariant done == min(64 * index, 200)
+    invariant is_written(@contents, width, done, head, output, offset_at, values_at)
+
+    var word = @present.words[index]
+    while word != 0 {
+      invariant min(64 * index, 200) <= done <= min(64 * index + 64, 200)
+      invariant every k in 0..64 {
+        has_bit(word, k) == (64 * index + k >= done and encoding.has(@contents, 64 * index + k))
+      }
+
+      invariant is_written(@contents, width, done, head, output, offset_at, values_at)
+      decreases 200 - done
+
+      spec before = word
+      bit = 64 * index + bitmap.pop_lowest(edit word)
+      prove every other in done..bit { not encoding.has(@contents, other) } by {
+        prove not has_bit(before, other - 64 * index)
+      }
+
+      proof encoding.missing_ones_add_nothing(@contents, width, done, bit)
+      proof encoding.parts_grow(@contents, width, bit + 1, 200)
+      @values.append_to(@slots[bit], edit output)
+      layout.store_offset(edit output, offset_at, width, output.size - values_at)
+      offset_at += width
+      spec done = bit + 1
+    }
+
+    prove every other in done..min(64 * index + 64, 200) { not encoding.has(@contents, other) } by {
+      prove not has_bit(word, other - 64 * index)
+    }
+
+    proof encoding.missing_ones_add_nothing(@contents, width, done, min(64 * index + 64, 200))
+    spec done = min(64 * index + 64, 200)
+  }
+}
+
+// Appends the header, and room for the table.
+inline fn Specimen.append_head(self, width: OffsetWidth, edit output: List<u8>) {
+  claim output.size == old output.size + 26 + @values.count() * width
+  claim output[..old output.size + 26] == old output + encoding.header(@contents, width)
+
   start = output.size
   values_at = start + @table_end(width)
   output.extend([u8(0); head_size])
   output.grow_to(values_at, 0)
   @present.store(edit output[start..])
+  spec stored = output[start..]
   output[start + width_at] = u8(width)
-  output.truncate(values_at)
-
-  var offset_at = start + header_size
-  for index in 0..4 {
-    var word = @present.words[index]
-    while word != 0 {
-      invariant word & ~@present.words[index] == 0
-
-      bit = 64 * index + bitmap.pop_lowest(edit word)
-      @values.append_to(@slots[bit], edit output)
-      end = u64(output.size - values_at)
-      for i in 0..width { output[offset_at + i] = u8.wrap(end >> (8 * i)) }
-      offset_at += width
-    }
+  prove every bit in 0..200 {
+    meaning.is_set(output[start..], bit) == meaning.is_set(stored, bit)
   }
+
+  proof encoding.bits_fix_the_header(@contents, output[start..])
+  output.truncate(values_at)
+}
+
+// Whether the output has the table and the values of the attributes whose bits are below `done`.
+spec fn is_written(
+  contents: Contents,
+  width: Int,
+  done: Int,
+  head: [u8],
+  output: [u8],
+  offset_at: Int,
+  values_at: Int,
+) -> Bool {
+  offset_at == head.size + encoding.count_below(contents, done) * width
+    and values_at == head.size + encoding.count_below(contents, 200) * width
+    and 0 <= offset_at <= values_at <= output.size
+    and output[..offset_at] == head + encoding.table_below(contents, width, done)
+    and output[values_at..] == encoding.values_below(contents, done)
 }
 
 // Gives the attribute a new value of this size, and returns where its bytes have to go.

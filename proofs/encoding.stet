@@ -3,7 +3,7 @@
 part of encoding
 
 // What's below one limit is the start of what's below a higher one.
-proof fn parts_grow(contents: Contents, offset_width: Int, low: Int, high: Int) {
+pub proof fn parts_grow(contents: Contents, offset_width: Int, low: Int, high: Int) {
   require 0 <= low <= high
 
   decreases high - low
