@@ -108,3 +108,10 @@ pub proof fn cutting_keeps_the_table(bytes: [u8], size: Int) {
   claim begins_with_record(bytes[..size]) == (size >= record_size(bytes))
   claim if size >= record_size(bytes) { record_size(bytes[..size]) == record_size(bytes) }
 }
+
+// A record is found whole, whatever follows it.
+pub proof fn later_bytes_are_ignored(bytes: [u8], later: [u8]) {
+  require is_record(bytes)
+
+  claim begins_with_record(bytes + later) and record_size(bytes + later) == bytes.size
+}

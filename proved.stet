@@ -1,7 +1,122 @@
 // Laws that involve more than one call. The package's users can't import this file.
+import ./attributes { NumberAttribute, TextAttribute }
 import ./catalogue { Records }
+import ./encoding
 import ./meaning
-import ./record { Damaged, Record }
+import ./record { Damaged, NotUtf8, Record }
+import ./specimen { Specimen }
+
+// Every call that changes a specimen.
+pub type Change =
+  | set_text(TextAttribute, Text)
+  | set_number(NumberAttribute, Int)
+  | remove_text(TextAttribute)
+  | remove_number(NumberAttribute)
+  | clear
+
+fn apply(change: Change, edit specimen: Specimen) {
+  match change {
+    :set_text(attribute, text) => specimen.set_text(attribute, text)
+    :set_number(attribute, number) => specimen.set_number(attribute, number)
+    :remove_text(attribute) => specimen.remove_text(attribute)
+    :remove_number(attribute) => specimen.remove_number(attribute)
+    :clear => specimen.clear()
+  }
+}
+
+// After any changes, a text reads back as it was last set, even if that was empty. It's missing
+// only if it was never set, or has been removed since. No change to another attribute affects it.
+pub fn text_reads_back(changes: [Change], attribute: TextAttribute) -> Bool
+    fails Damaged | NotUtf8 {
+  claim succeeds and result
+
+  var specimen = Specimen.new(), expected: Str? = none
+  for change in changes {
+    invariant specimen.contents[Int(attribute)] == expected.map(text => text.bytes)
+
+    apply(change, edit specimen)
+    match change {
+      :set_text(changed, text) if changed == attribute => expected = text
+      :remove_text(changed) if changed == attribute => expected = none
+      :clear => expected = none
+      else => {}
+    }
+  }
+
+  bytes = specimen.encode()
+  proof encoding.reads_back(specimen.contents)
+  record = Record.read(bytes)
+  record.text(attribute) == expected and record.has_text(attribute) == (expected is not none)
+}
+
+// The same for a number, even if it's zero.
+pub fn number_reads_back(changes: [Change], attribute: NumberAttribute) -> Bool fails Damaged {
+  claim succeeds and result
+
+  var specimen = Specimen.new(), expected: Int? = none
+  for change in changes {
+    invariant specimen.contents[120 + Int(attribute)] == expected.map(n => encoding.number_bytes(n))
+
+    apply(change, edit specimen)
+    match change {
+      :set_number(changed, number) if changed == attribute => expected = number
+      :remove_number(changed) if changed == attribute => expected = none
+      :clear => expected = none
+      else => {}
+    }
+  }
+
+  bytes = specimen.encode()
+  proof encoding.reads_back(specimen.contents)
+  proof encoding.number_reads_back(expected else 0)
+  record = Record.read(bytes)
+  record.number(attribute) == expected and record.has_number(attribute) == (expected is not none)
+}
+
+// Beyond the bitmap and the width, a record holds just an offset and a value for each attribute
+// that's present. So a missing one costs its bit and no more.
+pub proof fn missing_attributes_cost_one_bit(specimen: Specimen) {
+  spec count = encoding.count_below(specimen.contents, 200)
+  spec values_size = encoding.values_below(specimen.contents, 200).size
+
+  claim specimen.encode().size == 200 / 8 + 1 + count * encoding.width(values_size) + values_size
+
+  encoding.table_size(specimen.contents, encoding.width(values_size), 200)
+}
+
+// A catalogue gives back the record of each specimen that was written to it, in turn, and then
+// ends.
+pub fn catalogue_reads_back(specimens: [Specimen]) -> Bool fails Damaged {
+  claim succeeds and result
+
+  var bytes = List<u8>()
+  for at, specimen in specimens {
+    invariant bytes + records_from(specimens, at) == records_from(specimens, 0)
+
+    specimen.write(edit bytes)
+  }
+
+  var records = Records(bytes)
+  for at, specimen in specimens {
+    invariant records.catalogue() == bytes
+    invariant bytes[records.position..] == records_from(specimens, at)
+
+    encoded = specimen.encode()
+    proof encoding.reads_back(specimen.contents)
+    proof meaning.later_bytes_are_ignored(encoded, records_from(specimens, at + 1))
+    record = records.next() else return false
+    if record.bytes != encoded { return false }
+  }
+
+  records.next() is none
+}
+
+spec fn records_from(specimens: [Specimen], at: Int) -> [u8] {
+  decreases specimens.size - at
+
+  specimen = specimens.get(at) else return []
+  encoding.record(specimen.contents) + records_from(specimens, at + 1)
+}
 
 // However little is cut from the end of a record, what's left is refused. Even `read_first`, which
 // doesn't know how long the record should be, can't find a shorter one in it.

@@ -16,7 +16,7 @@ pub proof fn parts_grow(contents: Contents, offset_width: Int, low: Int, high: I
   if low < high { parts_grow(contents, offset_width, low, high - 1) }
 }
 
-proof fn table_size(contents: Contents, offset_width: Int, limit: Int) {
+pub proof fn table_size(contents: Contents, offset_width: Int, limit: Int) {
   require offset_width >= 0
 
   claim table_below(contents, offset_width, limit).size
