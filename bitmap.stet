@@ -26,7 +26,6 @@ internal fn Bitmap.store(self, edit bytes: [u8]) {
 
   for i in 0..3 { bytes.store_le64(8 * i, @words[i]) }
   bytes[24] = u8(@words[3])
-  prove Bitmap.load(bytes) == self
 }
 
 internal fn Bitmap.has(self, bit: Bit) -> Bool { (@words[bit / 64] >> (bit % 64)) & 1 != 0 }

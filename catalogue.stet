@@ -18,8 +18,6 @@ pub fn Records.new(bytes: [u8]) -> Records {
   Records { bytes, position: 0 }
 }
 
-internal spec fn Records.catalogue(self) -> [u8] { @bytes }
-
 // It doesn't move past a damaged record, whose end can't be known.
 pub Records is Iterator {
   inline fn next(edit self) -> Record? fails Damaged {

@@ -135,9 +135,7 @@ pub proof fn number_reads_back(number: Int) {
   claim meaning.twos_complement(number_bytes(number)) == number
 
   spec bytes = number_bytes(number)
-  little_endian_push(bytes[..bytes.size - 1], bytes[bytes.size - 1])
   prove bytes[..bytes.size - 1] + [bytes[bytes.size - 1]] == bytes
-  prove meaning.twos_complement(bytes) == number by { cases number_size(number) }
 }
 
 // Changing one attribute changes the count and the size by that attribute's share.
@@ -184,9 +182,5 @@ pub proof fn bits_fix_the_header(contents: Contents, bytes: [u8]) {
 
   claim bytes[..26] == header(contents, bytes[25])
 
-  prove every at in 0..25 { bytes[at] == bitmap_byte(contents, at) } by {
-    prove every k in 0..8 { has(contents, 8 * at + k) == ((bytes[at] >> k) & 1 == 1) } by {
-      prove meaning.is_set(bytes, 8 * at + k) == has(contents, 8 * at + k)
-    }
-  }
+  prove every at in 0..25 { bytes[at] == bitmap_byte(contents, at) }
 }

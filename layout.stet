@@ -54,8 +54,6 @@ internal inline fn store_offset(edit bytes: [u8], at: Size, width: OffsetWidth, 
     bytes[at + i] = u8.wrap(u64(offset) >> (8 * i))
   }
 
-  prove little_endian(bytes[at..at + width]) == offset by { cases width }
-  prove offset < pow256(width) by { cases width }
   proof little_endian_same(bytes[at..at + width], encoding.low_bytes(offset, width))
 }
 
@@ -70,9 +68,7 @@ internal inline fn store_number(edit bytes: [u8], at: Size, number: Int) {
 
   bytes.store_le64(at, u64.wrap(number))
   prove little_endian(bytes[at..at + size])
-      == if number < 0 { number + pow256(size) } else { number } by {
-    cases size
-  }
+    == if number < 0 { number + pow256(size) } else { number }
 
   proof little_endian_same(bytes[at..at + size], encoding.number_bytes(number))
 }

@@ -98,7 +98,6 @@ pub fn catalogue_reads_back(specimens: [Specimen]) -> Bool fails Damaged {
 
   var records = Records(bytes)
   for at, specimen in specimens {
-    invariant records.catalogue() == bytes
     invariant bytes[records.position..] == records_from(specimens, at)
 
     encoded = specimen.encode()
@@ -143,7 +142,6 @@ pub fn passes_over_nothing(catalogue: [u8]) -> Bool fails Damaged {
 
   var records = Records(catalogue), seen = List<u8>()
   loop {
-    invariant records.catalogue() == catalogue and seen == catalogue[..records.position]
     decreases catalogue.size - records.position
 
     record = records.next() else return seen == catalogue

@@ -6,7 +6,6 @@ import ./attributes { Bit, NumberAttribute, TextAttribute, attribute_count }
 import ./bitmap { Bitmap }
 import ./encoding { Contents }
 import ./layout { OffsetWidth, header_size, width_at }
-import ./meaning
 import ./values { Values, block_size }
 
 // The header and a usual table fit in this many bytes, so one copy of a fixed size makes room for
@@ -190,12 +189,7 @@ inline fn Specimen.append_head(self, width: OffsetWidth, edit output: List<u8>) 
   output.extend([u8(0); head_size])
   output.grow_to(values_at, 0)
   @present.store(edit output[start..])
-  spec stored = output[start..]
   output[start + width_at] = u8(width)
-  prove every bit in 0..200 {
-    meaning.is_set(output[start..], bit) == meaning.is_set(stored, bit)
-  }
-
   proof encoding.bits_fix_the_header(@contents, output[start..])
   output.truncate(values_at)
 }

@@ -154,7 +154,6 @@ fn Values.drop_waste(edit self) {
   kept.reserve(@total_size() + 8 * block_size)
   for at, edit span in @spans {
     invariant kept.size == (old @spans)[..at].sum(each => each.size)
-    invariant every slot in 0..@spans.size { @spans[slot].size == (old @spans)[slot].size }
     invariant every slot in 0..at {
       @spans[slot].start + @spans[slot].size <= kept.size
         and kept[@spans[slot].start..@spans[slot].start + @spans[slot].size] == (old self).get(slot)

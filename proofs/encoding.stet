@@ -33,15 +33,6 @@ proof fn header_has_bit(contents: Contents, offset_width: Int, bit: Int) {
   }
 }
 
-proof fn counts_agree(contents: Contents, bytes: [u8], limit: Int) {
-  require 0 <= limit <= 200,
-    every bit in 0..200 { meaning.is_set(bytes, bit) == has(contents, bit) }
-
-  claim meaning.set_below(bytes, limit) == count_below(contents, limit)
-
-  if limit > 0 { counts_agree(contents, bytes, limit - 1) }
-}
-
 proof fn has_its_header(contents: Contents) {
   spec bytes = record(contents)
   spec offset_width = width(values_below(contents, 200).size)
@@ -60,8 +51,6 @@ proof fn has_its_header(contents: Contents) {
 
   prove every limit in 0..=200 {
     meaning.set_below(bytes, limit) == count_below(contents, limit)
-  } by {
-    counts_agree(contents, bytes, limit)
   }
 
   table_size(contents, offset_width, 200)
@@ -82,10 +71,8 @@ proof fn has_its_boundary(contents: Contents, limit: Int) {
   spec offset_width = width(values_below(contents, 200).size)
   spec end = 26 + count_below(contents, limit) * offset_width
   spec size = values_below(contents, limit).size
-  has_its_header(contents)
   parts_grow(contents, offset_width, limit, 200)
   table_size(contents, offset_width, limit)
-  prove size < pow256(offset_width) by { cases offset_width }
   prove record(contents)[end - offset_width..end] == low_bytes(size, offset_width)
 }
 
@@ -95,7 +82,6 @@ proof fn has_its_value(contents: Contents, bit: Int) {
   claim meaning.value(record(contents), bit) == value(contents, bit)
 
   has_its_header(contents)
-  has_its_boundary(contents, bit)
   has_its_boundary(contents, bit + 1)
   parts_grow(contents, 1, bit + 1, 200)
 }
@@ -110,7 +96,6 @@ proof fn sizes_are_possible(contents: Contents, limit: Int) {
   if limit == 0 { return }
   sizes_are_possible(contents, limit - 1)
   has_its_header(contents)
-  has_its_boundary(contents, limit - 1)
   has_its_boundary(contents, limit)
   if limit <= 120 { parts_grow(contents, 1, limit, 120) }
 }
