@@ -1,4 +1,4 @@
-// The steps by which encoding.stet shows that a record reads back.
+// Lemmas about encoding.stet's definitions. The first ones show that a record reads back.
 
 part of encoding
 
@@ -98,4 +98,53 @@ proof fn sizes_are_possible(contents: Contents, limit: Int) {
   has_its_header(contents)
   has_its_boundary(contents, limit)
   if limit <= 120 { parts_grow(contents, 1, limit, 120) }
+}
+
+// The rest are for the writer's proofs.
+
+// Changing one attribute changes the count and the size by that attribute's share.
+pub proof fn one_change(contents: Contents, bit: Int, stored: List<u8>?, limit: Int) {
+  require 0 <= bit < contents.size
+
+  spec changed = contents.with_item_at(bit, stored)
+
+  claim count_below(changed, limit)
+    == count_below(contents, limit)
+      + if bit < limit { Int(has(changed, bit)) - Int(has(contents, bit)) } else { 0 }
+  claim values_below(changed, limit).size
+    == values_below(contents, limit).size
+      + if bit < limit { value(changed, bit).size - value(contents, bit).size } else { 0 }
+
+  if limit > 0 { one_change(contents, bit, stored, limit - 1) }
+}
+
+pub proof fn nothing_takes_no_room(limit: Int) {
+  claim count_below(nothing(), limit) == 0 and values_below(nothing(), limit).size == 0
+
+  if limit > 0 { nothing_takes_no_room(limit - 1) }
+}
+
+pub proof fn missing_ones_add_nothing(
+  contents: Contents,
+  offset_width: Int,
+  from: Int,
+  limit: Int,
+) {
+  require 0 <= from <= limit, every bit in from..limit { not has(contents, bit) }
+
+  claim count_below(contents, limit) == count_below(contents, from)
+  claim values_below(contents, limit) == values_below(contents, from)
+  claim table_below(contents, offset_width, limit) == table_below(contents, offset_width, from)
+
+  if from < limit {
+    missing_ones_add_nothing(contents, offset_width, from, limit - 1)
+  }
+}
+
+pub proof fn bits_fix_the_header(contents: Contents, bytes: [u8]) {
+  require bytes.size >= 26, every bit in 0..200 { meaning.is_set(bytes, bit) == has(contents, bit) }
+
+  claim bytes[..26] == header(contents, bytes[25])
+
+  prove every at in 0..25 { bytes[at] == bitmap_byte(contents, at) }
 }
