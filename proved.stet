@@ -29,6 +29,8 @@ fn apply(change: Change, edit specimen: Specimen) {
 pub fn text_reads_back(changes: [Change], attribute: TextAttribute) -> Bool
     fails Damaged | NotUtf8 {
   claim succeeds and result
+  claim never panics
+  claim terminates
 
   var specimen = Specimen.new(), expected: Str? = none
   for change in changes {
@@ -52,6 +54,8 @@ pub fn text_reads_back(changes: [Change], attribute: TextAttribute) -> Bool
 // The same for a number, even if it's zero.
 pub fn number_reads_back(changes: [Change], attribute: NumberAttribute) -> Bool fails Damaged {
   claim succeeds and result
+  claim never panics
+  claim terminates
 
   var specimen = Specimen.new(), expected: Int? = none
   for change in changes {
@@ -88,6 +92,8 @@ pub proof fn missing_attributes_cost_one_bit(specimen: Specimen) {
 // ends.
 pub fn catalogue_reads_back(specimens: [Specimen]) -> Bool fails Damaged {
   claim succeeds and result
+  claim never panics
+  claim terminates
 
   var bytes = List<u8>()
   for at, specimen in specimens {
