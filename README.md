@@ -71,7 +71,22 @@ Checking is quickest for a record with up to 16 attributes and under 64 KB of va
 A `Specimen` takes about 700 bytes at this size, so keep many specimens as records instead.
 
 ## What's proved
-These hold for any bytes, and are proved against the plain statement of the layout in meaning.stet.
+The claims rest on two plain statements of the format, which share no code with the package:
+meaning.stet says what some bytes mean, and encoding.stet says which bytes a specimen is written as.
+
+**Writing and reading back.** These hold for any attributes and any size. proved.stet states most of
+them by making the real calls.
+- After any series of setting, removing and clearing, a specimen's record is accepted, and each
+  attribute reads back as it was last set, even if that's empty or zero. It's missing exactly when it
+  was never set, or has been removed or cleared since. Changing one never changes another.
+- `encode` and `write` give exactly the bytes that encoding.stet states, which depend only on the
+  attributes' final values. `write` leaves what's already in the output.
+- A record has 26 bytes, and an offset and a value for each attribute that's present. So a missing
+  one costs only its bit. Offsets and numbers take the fewest bytes that hold them.
+- A catalogue gives back the record of each specimen that was written to it, in turn, and then ends.
+- None of a `Specimen`'s calls can panic.
+
+**Reading.** These hold for any bytes.
 - `Record.read` accepts the bytes exactly when their bitmap and offsets fit their length, and every
   `Record` has bytes that do.
 - A record that's cut short anywhere is refused, by both `read` and `read_first`.
@@ -79,12 +94,24 @@ These hold for any bytes, and are proved against the plain statement of the layo
   the layout gives it, unless that's a text that isn't UTF-8, which fails.
 - `texts()` and `numbers()` give each attribute that's present once, in the order of their bits, with
   those same values. `texts()` fails just where a text isn't UTF-8.
+- `Records` ends only when no byte is left. Otherwise it gives the record at its position and moves
+  just past it, or fails and stays there if no whole record starts there. So a loop over a catalogue
+  always ends, and unless it fails, its records account for every byte.
 - Checking a record, reading or listing its attributes and going through a catalogue never panic or
   allocate.
 
+The proofs assume the claims of Stet's own library, and don't cover running out of memory. Some
+indexes are still checked as the code runs, but it's proved that none of those checks can fail.
+
 ## What's only tested
-The writer isn't proved, so nor is the rule that whatever is written reads back the same. It's tested
-on generated changes, against a slow version of the format in plain.tests, and on the million
-specimens. The writer's indexes are checked as it runs. Also only tested are a record's size, which
-kind of `Damaged` a refusal gives, which attribute a `NotUtf8` names, the order of the attributes,
-and that `Records` yields each record in turn.
+- That the format stays the same from one version to the next. A proof would still pass if the code
+  and its statements changed together, so tests/saved.tests keeps a record from the first version,
+  and attributes.tests fixes the order of the attributes.
+- That opening a record and reading one attribute doesn't go through the other values.
+  test/long_neighbour.stet checks that by the time that it takes.
+- That a specimen which is changed over and over stays in bounded memory.
+- Which kind of `Damaged` a refusal gives, and which attribute a `NotUtf8` names.
+
+The tests also compare the writer and the reader with a slow version of the format in plain.tests,
+and run the built code on a million specimens. The times above are measured, and no test holds the
+code to them.
