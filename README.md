@@ -101,7 +101,8 @@ them by making the real calls.
   allocate.
 
 The proofs assume the claims of Stet's own library, and don't cover running out of memory. Some
-indexes are still checked as the code runs, but it's proved that none of those checks can fail.
+indexes are still checked as the code runs, but it's proved that none of those checks can fail. So a
+program that says `must not panic` can make every call, as test/strict_caller.sh shows.
 
 ## What's only tested
 - That the format stays the same from one version to the next. A proof would still pass if the code

@@ -131,7 +131,7 @@ fn Specimen.width(self) -> OffsetWidth { layout.offset_width(@values.total_size(
 fn Specimen.table_end(self, width: OffsetWidth) -> Int { header_size + @values.count() * width }
 
 inline fn Specimen.append(self, width: OffsetWidth, edit output: List<u8>) {
-  proved require width == encoding.width(@values.total_size())
+  proved require width == encoding.width(encoding.values_below(@contents, 200).size)
 
   claim output == old output + encoding.record(@contents)
 
@@ -213,7 +213,7 @@ spec fn is_written(
 
 // Gives the attribute a new value of this size, and returns where its bytes have to go.
 inline fn Specimen.make_room(edit self, bit: Bit, size: Size) -> Size {
-  proved require size <= Size.max_items(), bit < 120 or 1 <= size <= 8
+  proved require size <= 1 << 48, bit < 120 or 1 <= size <= 8
 
   claim @contents == (old @contents).with_item_at(bit, @values.get(@slots[bit]))
   claim @values.is_newest(@slots[bit], result, size)

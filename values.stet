@@ -1,5 +1,7 @@
 // Holds a specimen's values in one buffer, each under a slot number, while it's being filled in.
 
+// The `proved require` lines here and in specimen.stet call no ordinary code, so they spell out
+// `Size.max_items()` as 1 << 48. Otherwise a caller's own `must not panic` couldn't rely on them.
 must not panic
 
 import ./encoding
@@ -50,7 +52,7 @@ internal fn Values.clear(edit self) {
 
 // Adds a slot with room for a value of this size, and returns where its bytes have to go.
 internal inline fn Values.add(edit self, size: Size) -> Size {
-  proved require size <= Size.max_items()
+  proved require size <= 1 << 48
 
   claim @count() == (old self).count() + 1 and @total_size() == (old self).total_size() + size
   claim @is_newest((old self).count(), result, size) and @keeps(old self, (old self).count())
@@ -64,7 +66,7 @@ internal inline fn Values.add(edit self, size: Size) -> Size {
 
 // The same as `add`, but the room takes the place of a slot's value.
 internal fn Values.renew(edit self, slot: u8, size: Size) -> Size {
-  proved require slot < @count(), size <= Size.max_items()
+  proved require slot < @spans.size, size <= 1 << 48
 
   claim @count() == (old self).count()
   claim @total_size() == (old self).total_size() - (old self).get(slot).size + size
@@ -81,7 +83,7 @@ internal fn Values.renew(edit self, slot: u8, size: Size) -> Size {
 
 // Each later slot moves down by one.
 internal fn Values.remove(edit self, slot: u8) {
-  proved require slot < @count()
+  proved require slot < @spans.size
 
   claim @count() == (old self).count() - 1
   claim @total_size() == (old self).total_size() - (old self).get(slot).size
@@ -113,7 +115,7 @@ internal inline fn Values.put_number(edit self, slot: ProofOnly<Int>, start: Siz
 }
 
 internal inline fn Values.append_to(self, slot: u8, edit output: List<u8>) {
-  proved require slot < @count()
+  proved require slot < @spans.size
 
   claim output == old output + @get(slot)
 
@@ -129,7 +131,7 @@ internal inline fn Values.append_to(self, slot: u8, edit output: List<u8>) {
 }
 
 inline fn Values.reserve(edit self, size: Size) {
-  proved require size <= Size.max_items()
+  proved require size <= 1 << 48
 
   claim @used + size + block_size <= @bytes.size and @has_values_of(old self)
 
@@ -138,7 +140,7 @@ inline fn Values.reserve(edit self, size: Size) {
 
 // Takes enough extra that a typical specimen only has to grow once.
 fn Values.grow(edit self, size: Size) {
-  proved require size <= Size.max_items()
+  proved require size <= 1 << 48
 
   claim @used + size + block_size <= @bytes.size and @has_values_of(old self)
 

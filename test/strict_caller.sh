@@ -1,0 +1,38 @@
+#!/bin/sh
+# Adds the package to a new program that says `must not panic` and makes every call. That program
+# has to find the proofs again for itself, which can fail even though the package's own pass.
+set -eu
+package=$(pwd)
+program=$(mktemp -d)
+trap 'rm -rf "$program"' EXIT
+cd "$program"
+stet new . tool empty
+stet add "$package" local/herbarium
+
+cat > src/main.stet <<'END'
+must not panic
+
+import local/herbarium { Record, Records, Specimen }
+
+fn main() {
+  name = Env.get("NAME") else ""
+  var specimen = Specimen.new()
+  specimen.set_text(:collector, name)
+  specimen.set_number(:elevation_m, name.size)
+  var bytes = specimen.encode()
+  record = Record.read(bytes)
+  Console.print("{record.text(:collector) else ""} {record.number(:elevation_m) else 0}")
+  Console.print("{record.has_text(:genus)} {record.has_number(:ploidy)}")
+
+  specimen.remove_text(:collector)
+  specimen.remove_number(:ploidy)
+  specimen.write(edit bytes)
+  specimen.clear()
+  for listed in Records(bytes) {
+    for (_, text) in listed.texts() { Console.print(text) }
+    for (_, number) in listed.numbers() { Console.print("{number}") }
+  }
+}
+END
+
+stet prove --thorough
