@@ -20,9 +20,7 @@ internal fn Bitmap.load(bytes: [u8]) -> Bitmap {
 internal fn Bitmap.store(self, edit bytes: [u8]) {
   require bytes.size >= stored_size
 
-  claim every bit in 0..200 { meaning.is_set(bytes, bit) == @has(bit) } by {
-    has_stored_bit(bytes, bit)
-  }
+  claim every bit in 0..200 { meaning.is_set(bytes, bit) == @has(bit) }
 
   for i in 0..3 { bytes.store_le64(8 * i, @words[i]) }
   bytes[24] = u8(@words[3])
@@ -156,9 +154,7 @@ proof fn one_more_counted(bitmap: Bitmap, bit: Bit) {
 
 proof fn counts_by_words(bitmap: Bitmap, bit: Bit) {
   claim bitmap.count_before(bit)
-      == count_words(bitmap, bit / 64) + count_low(bitmap.words[bit / 64], bit % 64) by {
-    cases bit / 64
-  }
+    == count_words(bitmap, bit / 64) + count_low(bitmap.words[bit / 64], bit % 64)
 }
 
 spec fn count_words(bitmap: Bitmap, n: Int) -> Int {

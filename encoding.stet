@@ -133,7 +133,4 @@ pub proof fn number_reads_back(number: Int) {
   require -(1 << 63) <= number < 1 << 63
 
   claim meaning.twos_complement(number_bytes(number)) == number
-
-  spec bytes = number_bytes(number)
-  prove bytes[..bytes.size - 1] + [bytes[bytes.size - 1]] == bytes
 }

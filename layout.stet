@@ -49,11 +49,11 @@ internal inline fn store_offset(edit bytes: [u8], at: Size, width: OffsetWidth, 
 
   for i in 0..width {
     invariant every k in 0..i { bytes[at + k] == u8.wrap(u64(offset) >> (8 * k)) }
-    invariant every k in 0..bytes.size { at <= k < at + i or bytes[k] == (old bytes)[k] }
 
     bytes[at + i] = u8.wrap(u64(offset) >> (8 * i))
   }
 
+  // Both have the same size and stand for the same number, so they're the same bytes.
   proof little_endian_same(bytes[at..at + width], encoding.low_bytes(offset, width))
 }
 

@@ -69,11 +69,8 @@ proof fn has_its_boundary(contents: Contents, limit: Int) {
   }
 
   spec offset_width = width(values_below(contents, 200).size)
-  spec end = 26 + count_below(contents, limit) * offset_width
-  spec size = values_below(contents, limit).size
   parts_grow(contents, offset_width, limit, 200)
   table_size(contents, offset_width, limit)
-  prove record(contents)[end - offset_width..end] == low_bytes(size, offset_width)
 }
 
 proof fn has_its_value(contents: Contents, bit: Int) {
