@@ -20,7 +20,10 @@ internal fn Bitmap.load(bytes: [u8]) -> Bitmap {
 internal fn Bitmap.store(self, edit bytes: [u8]) {
   require bytes.size >= stored_size
 
-  claim every bit in 0..200 { meaning.is_set(bytes, bit) == @has(bit) }
+  claim every bit in 0..200 { meaning.is_set(bytes, bit) == @has(bit) } by {
+    // The stored bytes load as this same bitmap. Without this, the proof takes a long search.
+    has_stored_bit(bytes, bit)
+  }
 
   for i in 0..3 { bytes.store_le64(8 * i, @words[i]) }
   bytes[24] = u8(@words[3])
