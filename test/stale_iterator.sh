@@ -28,4 +28,22 @@ pub fn whole_size(catalogue: [u8]) -> Int {
 }
 CODE
 
+expect_refused 'looping again for the texts after a bad one' use-after-move <<'CODE'
+pub fn print_good_texts(record: herbarium.Record) {
+  texts = record.texts()
+  loop {
+    { for (_, text) in texts { Console.print(text) } } catch _ { continue }
+    return
+  }
+}
+CODE
+
+# The same goes for `count`, `map` and any function that takes an iterator. Each needs a copy to
+# leave the caller a stale one, so an iterator that can stop at a failure has to allow no copy.
+for iterator in Records Texts; do
+  expect_refused "copying $iterator" 'unmet-trait: .* be copied' <<CODE
+pub fn twin(original: herbarium.$iterator) -> herbarium.$iterator { copy original }
+CODE
+done
+
 exit $status
