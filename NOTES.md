@@ -22,6 +22,6 @@
 - The reader accepts an offset or a number that's stored in more bytes than it needs.
 - A text is checked for UTF-8 only when it's asked for, and `texts()` asks for all of a record's at
   once. A bad one doesn't spoil the other attributes.
-- `texts()` moves on past a text that isn't UTF-8, so after that failure it can give the rest.
+- `texts()` moves on past a text that isn't UTF-8, so after that failure `next` gives the rest.
 - `Records` stays at a damaged record, and fails again if it's asked for the next.
 - A number's range isn't checked against its meaning, so a `collection_month` of 13 is stored as given.

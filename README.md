@@ -38,7 +38,22 @@ compile. A number is any `Int`, and a text can have any size.
 | `text(a)`, `number(a)` | Return the value, or `none` if it's missing. `text` fails with `NotUtf8` if its bytes aren't text. |
 | `has_text(a)`, `has_number(a)` | Say whether an attribute is present. |
 | `for (a, text) in record.texts()`, and the same with `numbers()` | Go through just the attributes that are present, in the format's order. That's the quick way to read a whole record. `texts` fails with `NotUtf8` when it comes to a bad one. |
-| `for record in Records(bytes)` | Goes through a catalogue, and fails at a damaged record. The iterator's `position` is where the next one starts. |
+| `for record in Records(bytes)` | Goes through a catalogue, and fails at a damaged record. |
+| `records.next()`, `records.position` | Give the next record, and say where the one after it starts. After a failure, `position` is where the refused record starts. |
+
+A `for` loop uses up a `Records` or a `texts()`, and neither can be copied. To know where you are, or
+to go on after a bad text, call `next` yourself:
+
+```stet
+// Returns how many bytes the catalogue has before the first record that's refused.
+fn whole_size(catalogue: [u8]) -> Int {
+  var records = Records(catalogue)
+  loop {
+    record = records.next() catch _ { none }
+    if record is none { return records.position }
+  }
+}
+```
 
 ## The format
 | Bytes | What they hold |

@@ -9,7 +9,9 @@ import ./record { Damaged, Record }
 const prefetch_distance = 4096
 
 // `position` is where the next record starts. After a failure, that's the damaged one.
-pub type Records { bytes: [u8], pub readonly position: Size } where position <= bytes.size
+//
+// It's unique since a `for` would otherwise run on a copy, and leave the caller's `position` at 0.
+pub unique type Records { bytes: [u8], pub readonly position: Size } where position <= bytes.size
 
 pub fn Records.new(bytes: [u8]) -> Records {
   claim result.bytes == bytes and result.position == 0

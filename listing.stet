@@ -4,7 +4,9 @@ part of record
 
 // A record's texts, with their attributes. `joined` is all of them together, or empty if that isn't
 // UTF-8. One check of it takes far less time than a check of each.
-pub type Texts { walk: Walk, joined: Str }
+//
+// It's unique so that a second `for`, after a failure, can't start again from the first text.
+pub unique type Texts { walk: Walk, joined: Str }
   claim @walk.limit == first_number_bit
   claim @joined.bytes == meaning.between(
     @walk.record.bytes,
