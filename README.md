@@ -63,9 +63,16 @@ fn whole_size(catalogue: [u8]) -> Int {
 | That width, for each set bit | Where the attribute's value ends |
 | The rest | The values: UTF-8, or 1 to 8 bytes of two's complement |
 
-layout.stet has the details. There's no checksum, so a changed byte can give a different value. A
-catalogue is just its records end to end, so one that's cut exactly between two reads as a shorter
-catalogue, and bytes lost from its middle can go unnoticed. Keep a checksum with it if that can happen.
+layout.stet has the details. There's no checksum, and a catalogue is just its records end to end. So
+keep a checksum with it if any of these can happen:
+- A changed byte can give a different value.
+- A catalogue that's cut exactly between two records reads as a shorter one.
+- **A record that's cut short is usually accepted if other records follow it.** `Records` and
+  `read_first` take its missing bytes from the next one, and give wrong values. A failure may come
+  only at the next record, or not at all.
+
+So if a write may have been cut off, don't append until `whole_size`, above, equals the catalogue's
+size. Keep a copy of whatever you cut away, since good records may follow a damaged one.
 
 ## Speed
 test/spreadsheet.stet times a million specimens of 6 to 12 attributes each, which take 155 MB. These
@@ -75,11 +82,12 @@ are its best times on one core:
 |-|-|
 | Encode them, with one `Specimen` that's reused | 95 ms |
 | Check every record | 11 ms |
-| Query them by two or three attributes | 21 ms |
+| Query them once, by two or three attributes | 21 ms |
 | Read out every value, by `texts()` and `numbers()` | 68 ms |
 | Write them anew, with one in seven corrected | 50 ms |
 
 To time it yourself: `stet build test/spreadsheet.stet -o tmp/spreadsheet && tmp/spreadsheet 10`.
+The time that it prints for queries is for ten of them.
 Asking each record for all 200 attributes takes four times as long as listing the ones that it has.
 Checking is quickest for a record with up to 16 attributes and under 64 KB of values.
 
@@ -104,7 +112,8 @@ them by making the real calls.
 **Reading.** These hold for any bytes.
 - `Record.read` accepts the bytes exactly when their bitmap and offsets fit their length, and every
   `Record` has bytes that do.
-- A record that's cut short anywhere is refused, by both `read` and `read_first`.
+- A record that's cut short anywhere is refused, by both `read` and `read_first`, as long as no other
+  bytes follow it.
 - An attribute reads as missing exactly when its bit is clear. Otherwise its value is the one that
   the layout gives it, unless that's a text that isn't UTF-8, which fails.
 - `texts()` and `numbers()` give each attribute that's present once, in the order of their bits, with
@@ -126,6 +135,8 @@ program that says `must not panic` can make every call, as test/strict_caller.sh
 - That opening a record and reading one attribute doesn't go through the other values.
   test/long_neighbour.stet checks that by the time that it takes.
 - That a specimen which is changed over and over stays in bounded memory.
+- That a caller can't be left with a `Records` or a `texts()` that a loop didn't advance.
+  test/stale_iterator.sh checks that the compiler refuses such programs.
 - Which kind of `Damaged` a refusal gives, and which attribute a `NotUtf8` names.
 
 The tests also compare the writer and the reader with a slow version of the format in plain.tests,

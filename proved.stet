@@ -124,7 +124,8 @@ spec fn records_from(specimens: [Specimen], at: Int) -> [u8] {
 }
 
 // However little is cut from the end of a record, what's left is refused. Even `read_first`, which
-// doesn't know how long the record should be, can't find a shorter one in it.
+// doesn't know how long the record should be, can't find a shorter one in it. This says
+// nothing of a cut record that other bytes follow, which can pass for a whole one.
 pub fn refuses_when_cut_short(bytes: [u8], size: Size) -> Bool {
   require size < bytes.size
 
@@ -141,7 +142,7 @@ pub fn refuses_when_cut_short(bytes: [u8], size: Size) -> Bool {
 }
 
 // A loop over a catalogue always ends, and unless it fails, its records account for every byte. So
-// nothing is ever passed over in silence, be it a damaged record or a few bytes at the end.
+// no bytes are ever skipped in silence, though a damaged record can take in those of the next.
 pub fn passes_over_nothing(catalogue: [u8]) -> Bool fails Damaged {
   claim if succeeds { result }
   claim terminates

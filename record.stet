@@ -50,6 +50,7 @@ pub fn Record.read(bytes: [u8]) -> Record fails Damaged {
 }
 
 // The same as `read`, but for a record that other bytes may follow. It ends at `result.bytes.size`.
+// If the record was cut short, it can't tell those bytes from the ones that were lost.
 pub inline fn Record.read_first(bytes: [u8]) -> Record fails Damaged {
   claim succeeds == meaning.begins_with_record(bytes)
   claim if succeeds { result.bytes == bytes[..meaning.record_size(bytes)] }
