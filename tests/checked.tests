@@ -79,3 +79,48 @@ test "a cut record doesn't swallow a later one that just fills the gap" {
   later = catalogue_of([poa()])
   expect read_all(whole[..whole.size - later.size] + later) == refused_after([cakile()])
 }
+
+// A specimen, and what went wrong as it was written or afterwards.
+data Write { locality: Text?, elevation: Int?, mishap: Mishap? }
+type Mishap = loses(u8) | keeps(u8) | changes(u8, u8) | gains(List<u8>)
+
+fn Write.specimen(self) -> Specimen {
+  var specimen = Specimen.new()
+  if @locality is some(locality) { specimen.set_text(:locality, locality) }
+  if @elevation is some(elevation) { specimen.set_number(:elevation_m, elevation) }
+  specimen
+}
+
+fn Write.stored(self) -> List<u8> {
+  var bytes = catalogue_of([@specimen()])
+  mishap = @mishap else return bytes
+  match mishap {
+    :loses(count) => bytes.truncate(bytes.size - Int(count) % bytes.size)
+    :keeps(count) => bytes.truncate(Int(count) % bytes.size)
+    :changes(at, byte) => bytes[Int(at) % bytes.size] = byte
+    :gains(more) => bytes.extend(more)
+  }
+
+  bytes
+}
+
+// A reader that's told what was written needs to know nothing of the format. It gives a specimen
+// for as long as the next bytes are all of that specimen's write.
+fn read_knowing(written: [Specimen], catalogue: [u8]) -> Reading {
+  var given = List<List<u8>>(), position = 0
+  while position < catalogue.size {
+    found = written.first_where(one => catalogue[position..].starts_with(catalogue_of([one])))
+    specimen = found else return Reading { given, stop: :refused(position) }
+    given.push(specimen.encode())
+    position += catalogue_of([specimen]).size
+  }
+
+  Reading { given, stop: :ended(position) }
+}
+
+test "whatever befell the writes, just the whole ones before the damage are given" (
+  writes: List<Write>,
+) {
+  bytes = writes.flat_map(write => write.stored())
+  expect read_all(bytes) == read_knowing(writes.map(write => write.specimen()), bytes)
+}
