@@ -4,6 +4,7 @@ pub module
 
 import ./attributes
 import ./catalogue
+import ./checked
 import ./record
 import ./specimen
 
@@ -16,3 +17,5 @@ pub type Numbers = record.Numbers
 pub type Damaged = record.Damaged
 pub type NotUtf8 = record.NotUtf8
 pub type Records = catalogue.Records
+pub type CheckedRecords = checked.CheckedRecords
+pub type Refused = checked.Refused

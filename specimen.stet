@@ -6,6 +6,7 @@ import ./attributes { Bit, NumberAttribute, TextAttribute, attribute_count }
 import ./bitmap { Bitmap }
 import ./encoding { Contents }
 import ./layout { OffsetWidth, header_size, width_at }
+import ./seal
 import ./values { Values, block_size }
 
 // The header and a usual table fit in this many bytes, so one copy of a fixed size makes room for
@@ -110,7 +111,7 @@ pub fn Specimen.encode(self) -> List<u8> {
   bytes
 }
 
-// Appends the specimen's record.
+// Appends the specimen's record, with nothing to show whether it's later cut or changed.
 pub fn Specimen.write(self, edit output: List<u8>) {
   claim output == old output + encoding.record(@contents)
   claim terminates
@@ -124,6 +125,15 @@ pub fn Specimen.write(self, edit output: List<u8>) {
     2 => @append(2, edit output)
     width => @append(width, edit output)
   }
+}
+
+// Appends the specimen to a checked catalogue, which `CheckedRecords` reads.
+pub fn Specimen.write_checked(self, edit output: List<u8>) {
+  start = output.size
+  output.extend([u8(0); seal.size])
+  @write(edit output)
+  its_seal = seal.of(output[start + seal.size..])
+  output[start..start + seal.size].copy_from(its_seal)
 }
 
 fn Specimen.width(self) -> OffsetWidth { layout.offset_width(@values.total_size()) }

@@ -1,12 +1,10 @@
-// What a caller gets back from a catalogue whose writes were cut off or damaged.
+// What a caller gets back from a checked catalogue, whole or damaged.
 
-import herbarium { Records, Specimen }
-
-fn append(specimen: Specimen, edit catalogue: List<u8>) { specimen.write(edit catalogue) }
+import herbarium { CheckedRecords, Records, Refused, Specimen, TextAttribute }
 
 fn catalogue_of(specimens: [Specimen]) -> List<u8> {
   var catalogue = List<u8>()
-  for specimen in specimens { append(specimen, edit catalogue) }
+  for specimen in specimens { specimen.write_checked(edit catalogue) }
   catalogue
 }
 
@@ -15,7 +13,7 @@ data Reading { given: List<List<u8>>, stop: Stop }
 type Stop = ended(Int) | refused(Int)
 
 fn read_all(catalogue: [u8]) -> Reading {
-  var records = Records(catalogue), given = List<List<u8>>()
+  var records = CheckedRecords(catalogue), given = List<List<u8>>()
   loop {
     next = records.next() catch refusal {
       position = records.position
@@ -66,6 +64,23 @@ fn from_abisko() -> Specimen {
   specimen
 }
 
+test "a whole catalogue gives each record in turn, and then ends" {
+  specimens = [cakile(), linnaea(), Specimen.new(), poa()]
+  bytes = catalogue_of(specimens)
+  expect bytes.size == 201
+  expect read_all(bytes) == Reading { given: specimens.map(one => one.encode()), stop: :ended(201) }
+
+  records = CheckedRecords(bytes).list()
+  expect records[0].text(:collector) == "" and records[0].number(:elevation_m) == 0
+  expect records[3].text(:collector) is none and records[3].number(:elevation_m) is none
+}
+
+test "two catalogues end to end are one, and no bytes are an empty one" {
+  expect catalogue_of([cakile(), linnaea()]) + catalogue_of([Specimen.new(), poa()])
+    == catalogue_of([cakile(), linnaea(), Specimen.new(), poa()])
+  expect read_all([]) == Reading { given: [], stop: :ended(0) }
+}
+
 test "a record that's cut anywhere is refused, though another is written after it" {
   whole = catalogue_of([cakile(), linnaea()])
   for lost in 1..catalogue_of([linnaea()]).size {
@@ -78,6 +93,70 @@ test "a cut record doesn't swallow a later one that just fills the gap" {
   whole = catalogue_of([cakile(), from_abisko()])
   later = catalogue_of([poa()])
   expect read_all(whole[..whole.size - later.size] + later) == refused_after([cakile()])
+}
+
+test "a cut record is given if the next write makes it whole, and that one is refused" {
+  var below_sea = linnaea()
+  below_sea.set_number(:elevation_m, -300)  // Its last byte is the first of any write.
+  whole = catalogue_of([cakile(), below_sea])
+  bytes = whole[..whole.size - 1] + catalogue_of([poa()])
+  expect read_all(bytes) == refused_after([cakile(), below_sea])
+}
+
+test "zeros neither finish a cut record nor count as one" {
+  whole = catalogue_of([cakile(), linnaea()])
+  zeros = List.filled(4096, u8(0))
+  expect read_all(whole[..whole.size - 20] + zeros) == refused_after([cakile()])
+  expect read_all(whole + zeros) == refused_after([cakile(), linnaea()])
+}
+
+test "a write with any one bit flipped is refused" {
+  var bytes = catalogue_of([cakile(), linnaea(), poa()])
+  at = each(catalogue_of([cakile()]).size..catalogue_of([cakile(), linnaea()]).size)
+  bytes[at] ^= u8(1) << each(0..8)
+  expect read_all(bytes) == refused_after([cakile()])
+}
+
+test "records are checked on both sides of the largest size that a seal holds" {
+  size = each(65_534, 65_535, 65_536, 200_000)
+  var large = Specimen.new()
+  large.set_text(:remarks, "x".repeat(size - 28))
+  whole = catalogue_of([large])
+  later = catalogue_of([poa()])
+  expect read_all(whole + later).given == [large.encode(), poa().encode()]
+  expect read_all(whole[..whole.size - 1] + later) == refused_after([])
+}
+
+test "an unchecked catalogue is refused at its start, and its own reader still takes it" {
+  var bytes = List<u8>()
+  for specimen in [cakile(), linnaea(), poa()] { specimen.write(edit bytes) }
+  expect bytes.size == 143 and Records(bytes).count() == 3
+  expect read_all(bytes) == refused_after([])
+  expect CheckedRecords(bytes).count() fails :unmarked
+}
+
+test "an unchecked record is refused even if its bitmap begins like a seal" {
+  var specimen = Specimen.new()
+  for bit in 1..16 {
+    if bit != 9 {
+      specimen.set_text(TextAttribute.all[bit], if bit == 1 { "x" } else { "" })
+    }
+  }
+
+  bytes = specimen.encode()
+  expect bytes[..2] == catalogue_of([specimen])[..2]
+  expect read_all(bytes) == refused_after([])
+}
+
+test "a write that's cut at the catalogue's end is refused as altered" {
+  whole = catalogue_of([linnaea()])
+  for size in 1..whole.size { expect CheckedRecords(whole[..size]).count() fails :altered }
+}
+
+test "a refusal says what's wrong in plain words" {
+  expect "{Refused.altered}" == "the record isn't as it was written: it was cut short or changed"
+  expect "{Refused.unmarked}"
+    == "no checked record starts here: the bytes are damaged, or were written unchecked"
 }
 
 // A specimen, and what went wrong as it was written or afterwards.

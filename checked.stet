@@ -1,0 +1,46 @@
+// Goes through a checked catalogue, and gives a record only if it has the seal that it was written
+// with.
+
+must not panic
+
+import ./record { Record }
+import ./seal
+
+// Why a checked catalogue gave no record. A cut with more after it looks like any other change, so
+// `altered` stands for both.
+pub type Refused = unmarked | altered
+
+Refused is Shown {
+  fn text(self) -> Text {
+    match self {
+      :unmarked => "no checked record starts here: the bytes are damaged, or were written unchecked"
+      :altered => "the record isn't as it was written: it was cut short or changed"
+    }
+  }
+}
+
+// `position` is where the next record's write began. After a failure, that's the refused one.
+//
+// It's unique since a `for` would otherwise run on a copy, and leave the caller's `position` at 0.
+pub unique type CheckedRecords { bytes: [u8], pub readonly position: Size }
+  where position <= bytes.size
+
+pub fn CheckedRecords.new(bytes: [u8]) -> CheckedRecords { CheckedRecords { bytes, position: 0 } }
+
+pub CheckedRecords is Iterator {
+  inline fn next(edit self) -> Record? fails Refused {
+    if @position == @bytes.size { return none }
+    record = unseal_first(@bytes[@position..])
+    @position += seal.size + record.bytes.size
+    record
+  }
+}
+
+// Returns the record after the seal that the bytes begin with, if that's its seal.
+inline fn unseal_first(bytes: [u8]) -> Record fails Refused {
+  if bytes.size < seal.size { fail :altered }
+  if not bytes.starts_with(seal.mark) { fail :unmarked }
+  record = Record.read_first(bytes[seal.size..]) catch _ { fail :altered }
+  if not bytes.starts_with(seal.of(record.bytes)) { fail :altered }
+  record
+}
