@@ -10,6 +10,7 @@ import ./bitmap { BitQueue, Bitmap }
 import ./layout { OffsetWidth, header_size, width_at }
 import ./meaning
 import ./offsets
+import ./seal
 
 // Why some bytes aren't a record.
 pub type Damaged = truncated | bad_width | bad_offset | trailing_bytes
@@ -121,6 +122,13 @@ pub fn Record.has_number(self, attribute: NumberAttribute) -> Bool {
 
   proof bitmap.counts_stored_bits(@bytes, attribute.bit())
   @present.has(attribute.bit())
+}
+
+// Appends the record, unchanged, to a checked catalogue. That vouches for its bytes as they are
+// now, so any damage that they already have is kept.
+pub fn Record.write_checked(self, edit output: List<u8>) {
+  output.extend(seal.of(@bytes))
+  output.extend(@bytes)
 }
 
 // Returns where an attribute's value starts and ends in the record's bytes.

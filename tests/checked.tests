@@ -1,6 +1,6 @@
 // What a caller gets back from a checked catalogue, whole or damaged.
 
-import herbarium { CheckedRecords, Records, Refused, Specimen, TextAttribute }
+import herbarium { CheckedRecords, NotUtf8, Record, Records, Refused, Specimen, TextAttribute }
 
 fn catalogue_of(specimens: [Specimen]) -> List<u8> {
   var catalogue = List<u8>()
@@ -157,6 +157,25 @@ test "a refusal says what's wrong in plain words" {
   expect "{Refused.altered}" == "the record isn't as it was written: it was cut short or changed"
   expect "{Refused.unmarked}"
     == "no checked record starts here: the bytes are damaged, or were written unchecked"
+}
+
+test "one loop moves an unchecked catalogue across" {
+  specimens = [cakile(), linnaea(), poa()]
+  unchecked = specimens.flat_map(specimen => specimen.encode())
+  var checked = List<u8>()
+  for record in Records(unchecked) { record.write_checked(edit checked) }
+  expect checked == catalogue_of(specimens)
+}
+
+test "a stored record is given as it was written, even with a text that isn't UTF-8" {
+  var stored = poa().encode(), bytes = List<u8>()
+  stored[try stored.find('P')] = 255
+  Record.read(stored).write_checked(edit bytes)
+  expect read_all(bytes) == Reading { given: [stored], stop: :ended(44) }
+
+  record = try CheckedRecords(bytes).first()
+  expect record.has_text(:scientific_name)
+  expect record.text(:scientific_name) fails NotUtf8 { attribute: :scientific_name }
 }
 
 // A specimen, and what went wrong as it was written or afterwards.

@@ -1,5 +1,5 @@
 import codec
-import herbarium { NumberAttribute, Record, Specimen, TextAttribute }
+import herbarium { CheckedRecords, NumberAttribute, Record, Specimen, TextAttribute }
 
 // A record as the first version saved it. The proofs would still pass if the code and its claims
 // changed the format together, so these bytes must never be changed to suit them.
@@ -43,4 +43,15 @@ test "its specimen is still written the same" {
   for (attribute, number) in numbers { specimen.set_number(attribute, number) }
   for (attribute, text) in texts() { specimen.set_text(attribute, text) }
   expect specimen.encode() == saved_record()
+}
+
+// The CRC in this seal was worked out by zlib.
+test "a checked catalogue that was saved is still read and written the same" {
+  stored = saved_record()
+  saved = (try codec.from_hex("fefd7101838877da")) + stored
+  expect CheckedRecords(saved).map(record => copy record.bytes) == [stored]
+
+  var written = List<u8>()
+  Record.read(stored).write_checked(edit written)
+  expect written == saved
 }
