@@ -1,7 +1,8 @@
 // Times the life of a catalogue of a million specimens that come from a spreadsheet. Each round
 // encodes it, checks it, queries it ten times, reads it out in full and writes it anew with some
-// corrections. Every answer is checked against the spreadsheet. The argument is how many rounds.
-import herbarium { NumberAttribute, Record, Records, Specimen, TextAttribute }
+// corrections. Every answer is checked against the spreadsheet. The argument is how many rounds
+// it runs for each kind of catalogue.
+import herbarium { CheckedRecords, NumberAttribute, Record, Records, Specimen, TextAttribute }
 import random
 
 // The rows are used 20 times over, so that the memory that's measured is mostly the catalogue's.
@@ -46,6 +47,30 @@ data Row {
 
 data WrongAnswer { part: Text }
 
+type Kind = checked | unchecked
+data Catalogue { kind: Kind, bytes: List<u8> = [] }
+
+fn Catalogue.add_specimen(edit self, specimen: Specimen) {
+  match @kind {
+    :checked => specimen.write_checked(edit @bytes)
+    :unchecked => specimen.write(edit @bytes)
+  }
+}
+
+fn Catalogue.add_record(edit self, record: Record) {
+  match @kind {
+    :checked => record.write_checked(edit @bytes)
+    :unchecked => @bytes.extend(record.bytes)
+  }
+}
+
+fn Catalogue.for_each<E>(self, visit: fn(Record) fails E) {
+  match @kind {
+    :checked => for record in CheckedRecords(@bytes) { visit(record) }
+    :unchecked => for record in Records(@bytes) { visit(record) }
+  }
+}
+
 fn pick(choices: [Text], edit rng: random.Rng) -> Str { choices[rng.below(choices.size)] }
 
 // Returns words that take from `low` to `high` bytes.
@@ -77,8 +102,8 @@ fn made_up_row(edit rng: random.Rng) -> Row {
 }
 
 // The attributes are set in the order of the spreadsheet's columns.
-fn encode(rows: [Row]) -> List<u8> {
-  var catalogue = List<u8>(), specimen = Specimen.new()
+fn encode(rows: [Row], kind: Kind) -> Catalogue {
+  var catalogue = Catalogue { kind }, specimen = Specimen.new()
   for _ in 0..repeats {
     for row in rows {
       specimen.clear()
@@ -97,38 +122,44 @@ fn encode(rows: [Row]) -> List<u8> {
       }
 
       if row.notes is some(notes) { specimen.set_text(:field_notes, notes) }
-      specimen.write(edit catalogue)
+      catalogue.add_specimen(specimen)
     }
   }
 
   catalogue
 }
 
-// Counts a genus's specimens from a height or above.
-fn count_high(catalogue: [u8], genus: Str, lowest: Int) -> Int {
+fn count_all(catalogue: Catalogue) -> Int {
   var count = 0
-  for record in Records(catalogue) {
+  catalogue.for_each(_ => { count += 1 })
+  count
+}
+
+// Counts a genus's specimens from a height or above.
+fn count_high(catalogue: Catalogue, genus: Str, lowest: Int) -> Int {
+  var count = 0
+  catalogue.for_each(record => {
     if record.text(:genus) == genus and record.number(:elevation_m) is some(metres) {
       if metres >= lowest { count += 1 }
     }
-  }
+  })
 
   count
 }
 
 // Counts what a collector gathered in a country since a year.
-fn count_gathered(catalogue: [u8], collector: Str, country: Str, since: Int) -> Int {
+fn count_gathered(catalogue: Catalogue, collector: Str, country: Str, since: Int) -> Int {
   var count = 0
-  for record in Records(catalogue) {
+  catalogue.for_each(record => {
     if record.number(:collection_year) is some(year) and year >= since {
       if record.text(:country) == country and record.text(:collector) == collector { count += 1 }
     }
-  }
+  })
 
   count
 }
 
-fn query(catalogue: [u8]) -> List<Int> {
+fn query(catalogue: Catalogue) -> List<Int> {
   var counts = List<Int>()
   for i in 0..5 {
     counts.push(count_high(catalogue, genera[i], 500 * i))
@@ -155,12 +186,12 @@ fn query_rows(rows: [Row]) -> List<Int> {
 }
 
 // Adds up every number, and the size of every text.
-fn read_out(catalogue: [u8]) -> Int {
+fn read_out(catalogue: Catalogue) -> Int {
   var total = 0
-  for record in Records(catalogue) {
+  catalogue.for_each(record => {
     for (_, text) in record.texts() { total += text.size }
     for (_, number) in record.numbers() { total += number }
-  }
+  })
 
   total
 }
@@ -184,19 +215,19 @@ fn fill_from(record: Record, edit specimen: Specimen) {
 }
 
 // Gives every seventh specimen another collector.
-fn correct(catalogue: [u8]) -> List<u8> {
-  var corrected = List<u8>(), specimen = Specimen.new(), index = 0
-  for record in Records(catalogue) {
+fn correct(catalogue: Catalogue) -> Catalogue {
+  var corrected = Catalogue { kind: catalogue.kind }, specimen = Specimen.new(), index = 0
+  catalogue.for_each(record => {
     if index % 7 == 0 {
       fill_from(record, edit specimen)
       specimen.set_text(:collector, "Asa Gray")
-      specimen.write(edit corrected)
+      corrected.add_specimen(specimen)
     } else {
-      corrected.extend(record.bytes)
+      corrected.add_record(record)
     }
 
     index += 1
-  }
+  })
 
   corrected
 }
@@ -220,16 +251,14 @@ fn timed<T, E>(edit best: Map<Text, Duration>, part: Str, work: fn() -> T fails 
   answer
 }
 
-fn main() {
-  rounds = if Env.args() is [argument] { argument.to_int() else panic("not a count") } else { 1 }
-  var rng = random.new(1753), best = Map<Text, Duration>()
-  rows = List.filled_by(row_count, _ => made_up_row(edit rng))
+fn time_rounds(rows: [Row], kind: Kind, rounds: Int) {
+  var best = Map<Text, Duration>()
   counts = query_rows(rows)
   total = repeats * rows.sum(row => row.total())
 
   for round in 0..rounds {
-    catalogue = timed(edit best, "encode", () => encode(rows))
-    if timed(edit best, "check", () => Records(catalogue).count()) != repeats * row_count {
+    catalogue = timed(edit best, "encode", () => encode(rows, kind))
+    if timed(edit best, "check", () => count_all(catalogue)) != repeats * row_count {
       fail WrongAnswer { part: "check" }
     }
 
@@ -247,9 +276,16 @@ fn main() {
         fail WrongAnswer { part: "correct" }
       }
 
-      Console.print("{repeats * row_count} specimens in {catalogue.size} bytes")
+      Console.print("{repeats * row_count} specimens in {catalogue.bytes.size} bytes, {kind}")
     }
   }
 
-  for part, took in best { Log.line("{part}: {took.ms()} ms") }
+  for part, took in best { Log.line("{kind} {part}: {took.ms()} ms") }
+}
+
+fn main() {
+  rounds = if Env.args() is [argument] { argument.to_int() else panic("not a count") } else { 1 }
+  var rng = random.new(1753)
+  rows = List.filled_by(row_count, _ => made_up_row(edit rng))
+  for kind in Kind.all { time_rounds(rows, kind, rounds) }
 }

@@ -20,13 +20,15 @@ expect_refused() {
   fi
 }
 
-expect_refused 'asking where a loop over a catalogue failed' use-after-move <<'CODE'
+for reader in Records CheckedRecords; do
+  expect_refused "asking where a loop over $reader failed" use-after-move <<CODE
 pub fn whole_size(catalogue: [u8]) -> Int {
-  records = herbarium.Records(catalogue)
+  records = herbarium.$reader(catalogue)
   { for _ in records {} } catch _ { return records.position }
   catalogue.size
 }
 CODE
+done
 
 expect_refused 'looping again for the texts after a bad one' use-after-move <<'CODE'
 pub fn print_good_texts(record: herbarium.Record) {
@@ -40,7 +42,7 @@ CODE
 
 # The same goes for `count`, `map` and any function that takes an iterator. Each needs a copy to
 # leave the caller a stale one, so an iterator that can stop at a failure has to allow no copy.
-for iterator in Records Texts; do
+for iterator in Records CheckedRecords Texts; do
   expect_refused "copying $iterator" 'unmet-trait: .* be copied' <<CODE
 pub fn twin(original: herbarium.$iterator) -> herbarium.$iterator { copy original }
 CODE

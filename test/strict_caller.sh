@@ -12,7 +12,7 @@ stet add "$package" local/herbarium
 cat > src/main.stet <<'END'
 must not panic
 
-import local/herbarium { Record, Records, Specimen }
+import local/herbarium { CheckedRecords, Record, Records, Specimen }
 
 fn main() {
   name = Env.get("NAME") else ""
@@ -23,6 +23,11 @@ fn main() {
   record = Record.read(bytes)
   Console.print("{record.text(:collector) else ""} {record.number(:elevation_m) else 0}")
   Console.print("{record.has_text(:genus)} {record.has_number(:ploidy)}")
+
+  var checked = List<u8>()
+  specimen.write_checked(edit checked)
+  record.write_checked(edit checked)
+  for listed in CheckedRecords(checked) { Console.print("{listed.has_text(:collector)}") }
 
   specimen.remove_text(:collector)
   specimen.remove_number(:ploidy)
