@@ -5,6 +5,7 @@ must not panic
 
 import ./record { Record }
 import ./seal
+import ./sealing
 
 // Why a checked catalogue gave no record. A cut with more after it looks like any other change, so
 // `altered` stands for both.
@@ -25,10 +26,30 @@ Refused is Shown {
 pub unique type CheckedRecords { bytes: [u8], pub readonly position: Size }
   where position <= bytes.size
 
-pub fn CheckedRecords.new(bytes: [u8]) -> CheckedRecords { CheckedRecords { bytes, position: 0 } }
+pub fn CheckedRecords.new(bytes: [u8]) -> CheckedRecords {
+  claim result.bytes == bytes and result.position == 0
+  claim never allocates
+
+  CheckedRecords { bytes, position: 0 }
+}
 
 pub CheckedRecords is Iterator {
   inline fn next(edit self) -> Record? fails Refused {
+    spec rest = (old @bytes)[old @position..]
+
+    claim @bytes == old @bytes
+    claim fails == (rest.size > 0 and not sealing.begins_sealed(rest))
+    claim if succeeds { (result is none) == (rest.size == 0) }
+    claim if succeeds and result is some(given) {
+      given.bytes == sealing.first_record(rest)
+        and @position == old @position + 8 + given.bytes.size
+    } else {
+      @position == old @position
+    }
+
+    claim never allocates
+    claim terminates
+
     if @position == @bytes.size { return none }
     record = unseal_first(@bytes[@position..])
     @position += seal.size + record.bytes.size
@@ -38,6 +59,9 @@ pub CheckedRecords is Iterator {
 
 // Returns the record after the seal that the bytes begin with, if that's its seal.
 inline fn unseal_first(bytes: [u8]) -> Record fails Refused {
+  claim succeeds == sealing.begins_sealed(bytes)
+  claim if succeeds { result.bytes == sealing.first_record(bytes) }
+
   if bytes.size < seal.size { fail :altered }
   if not bytes.starts_with(seal.mark) { fail :unmarked }
   record = Record.read_first(bytes[seal.size..]) catch _ { fail :altered }

@@ -1,9 +1,11 @@
 // Laws that involve more than one call. The package's users can't import this file.
 import ./attributes { NumberAttribute, TextAttribute }
 import ./catalogue { Records }
+import ./checked { CheckedRecords, Refused }
 import ./encoding
 import ./meaning
 import ./record { Damaged, NotUtf8, Record }
+import ./sealing
 import ./specimen { Specimen }
 
 // Every call that changes a specimen.
@@ -154,4 +156,70 @@ pub fn passes_over_nothing(catalogue: [u8]) -> Bool fails Damaged {
     record = records.next() else return seen == catalogue
     seen.extend(record.bytes)
   }
+}
+
+// Both of the things that can be appended to a checked catalogue.
+pub type Entry = specimen(Specimen) | stored(Record)
+
+fn Entry.write_checked(self, edit output: List<u8>) {
+  claim output == old output + sealing.sealed(@bytes())
+
+  match self {
+    :specimen(specimen) => specimen.write_checked(edit output)
+    :stored(record) => record.write_checked(edit output)
+  }
+}
+
+fn Entry.encode(self) -> List<u8> {
+  claim result == @bytes() and meaning.is_record(result)
+
+  match self {
+    :specimen(specimen) => {
+      proof encoding.reads_back(specimen.contents)
+      specimen.encode()
+    }
+    :stored(record) => copy record.bytes
+  }
+}
+
+spec fn Entry.bytes(self) -> [u8] {
+  match self {
+    :specimen(specimen) => encoding.record(specimen.contents)
+    :stored(record) => record.bytes
+  }
+}
+
+// A checked catalogue gives back each record that was written whole, in turn, whatever comes later.
+// It's then at the end of those writes, and ends if nothing is left.
+pub fn checked_catalogue_reads_back(entries: [Entry], later: [u8]) -> Bool fails Refused {
+  claim succeeds and result
+  claim never panics
+  claim terminates
+
+  var bytes = List<u8>()
+  for at, entry in entries {
+    invariant bytes + sealed_from(entries, at, later) == sealed_from(entries, 0, later)
+
+    entry.write_checked(edit bytes)
+  }
+
+  bytes.extend(later)
+  var records = CheckedRecords(bytes)
+  for at, entry in entries {
+    invariant bytes[records.position..] == sealed_from(entries, at, later)
+
+    encoded = entry.encode()
+    proof sealing.is_found(encoded, sealed_from(entries, at + 1, later))
+    record = records.next() else return false
+    if record.bytes != encoded { return false }
+  }
+
+  bytes[records.position..] == later and (later.size > 0 or records.next() is none)
+}
+
+spec fn sealed_from(entries: [Entry], at: Int, later: [u8]) -> [u8] {
+  decreases entries.size - at
+
+  entry = entries.get(at) else return later
+  sealing.sealed(entry.bytes()) + sealed_from(entries, at + 1, later)
 }

@@ -11,6 +11,7 @@ import ./layout { OffsetWidth, header_size, width_at }
 import ./meaning
 import ./offsets
 import ./seal
+import ./sealing
 
 // Why some bytes aren't a record.
 pub type Damaged = truncated | bad_width | bad_offset | trailing_bytes
@@ -127,6 +128,9 @@ pub fn Record.has_number(self, attribute: NumberAttribute) -> Bool {
 // Appends the record, unchanged, to a checked catalogue. That vouches for its bytes as they are
 // now, so any damage that they already have is kept.
 pub fn Record.write_checked(self, edit output: List<u8>) {
+  claim output == old output + sealing.sealed(@bytes)
+  claim terminates
+
   output.extend(seal.of(@bytes))
   output.extend(@bytes)
 }

@@ -7,6 +7,7 @@ import ./bitmap { Bitmap }
 import ./encoding { Contents }
 import ./layout { OffsetWidth, header_size, width_at }
 import ./seal
+import ./sealing
 import ./values { Values, block_size }
 
 // The header and a usual table fit in this many bytes, so one copy of a fixed size makes room for
@@ -129,6 +130,9 @@ pub fn Specimen.write(self, edit output: List<u8>) {
 
 // Appends the specimen to a checked catalogue, which `CheckedRecords` reads.
 pub fn Specimen.write_checked(self, edit output: List<u8>) {
+  claim output == old output + sealing.sealed(encoding.record(@contents))
+  claim terminates
+
   start = output.size
   output.extend([u8(0); seal.size])
   @write(edit output)

@@ -1,0 +1,39 @@
+// A checked catalogue's bytes, stated for the claims to refer to. Like meaning.stet, it isn't
+// compiled, and shares nothing with the code that it judges.
+
+import crc
+import ./encoding
+import ./meaning
+
+// What one write adds to a checked catalogue.
+pub spec fn sealed(record: [u8]) -> [u8] { seal(record) + record }
+
+pub spec fn seal(record: [u8]) -> [u8] {
+  claim result.size == 8
+
+  [u8(0xfe), 0xfd]
+    + encoding.low_bytes(min(record.size, 65_535), 2)
+    + encoding.low_bytes(crc.crc32_of(0, record), 4)
+}
+
+// Whether the bytes begin with all that the writing of some record adds.
+pub spec fn begins_sealed(bytes: [u8]) -> Bool {
+  bytes.size >= 8
+    and meaning.begins_with_record(bytes[8..])
+    and bytes[..8] == seal(first_record(bytes))
+}
+
+pub spec fn first_record(bytes: [u8]) -> [u8] {
+  rest = meaning.between(bytes, 8, bytes.size)
+  meaning.between(rest, 0, meaning.record_size(rest))
+}
+
+// A whole write is found, whatever follows it.
+pub proof fn is_found(record: [u8], later: [u8]) {
+  require meaning.is_record(record)
+
+  claim begins_sealed(sealed(record) + later) and first_record(sealed(record) + later) == record
+
+  meaning.later_bytes_are_ignored(record, later)
+  prove (sealed(record) + later)[8..] == record + later
+}
