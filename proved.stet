@@ -1,4 +1,5 @@
 // Laws that involve more than one call. The package's users can't import this file.
+import crc
 import ./attributes { NumberAttribute, TextAttribute }
 import ./catalogue { Records }
 import ./checked { CheckedRecords, Refused }
@@ -222,4 +223,57 @@ spec fn sealed_from(entries: [Entry], at: Int, later: [u8]) -> [u8] {
 
   entry = entries.get(at) else return later
   sealing.sealed(entry.bytes()) + sealed_from(entries, at + 1, later)
+}
+
+// Below this size, a write that has one byte changed is always refused, whatever follows it. That
+// includes one which lost its last byte, and has the next write's first in its place.
+pub fn checked_refuses_a_changed_byte(record: Record, at: Size, byte: u8, later: [u8]) -> Bool {
+  require record.bytes.size < 65_535, at < 8 + record.bytes.size
+
+  claim result
+
+  var bytes = List<u8>()
+  record.write_checked(edit bytes)
+  if bytes[at] == byte { return true }
+  bytes[at] = byte
+  bytes.extend(later)
+  proof sealing.shows_changed_byte(record.bytes, at, byte, later)
+  is_refused_at_start(bytes)
+}
+
+// A write that's cut anywhere is always refused if nothing follows it.
+pub fn checked_refuses_a_cut_end(record: Record, kept: Size) -> Bool {
+  require 0 < kept < 8 + record.bytes.size
+
+  claim result
+
+  var bytes = List<u8>()
+  record.write_checked(edit bytes)
+  proof meaning.cutting_keeps_the_table(record.bytes, max(kept - 8, 0))
+  prove if kept >= 8 { bytes[..kept][8..] == record.bytes[..kept - 8] }
+  is_refused_at_start(bytes[..kept])
+}
+
+// Whatever follows a write that was cut after its seal, another record can only be given in its
+// place if the two have the same CRC-32.
+pub fn checked_cut_passes_only_by_chance(record: Record, kept: Size, later: [u8]) -> Bool {
+  require 8 <= kept <= 8 + record.bytes.size
+
+  claim result
+
+  var bytes = List<u8>()
+  record.write_checked(edit bytes)
+  bytes.truncate(kept)
+  bytes.extend(later)
+  var records = CheckedRecords(bytes)
+  next = records.next() catch _ { return true }
+  given = next else return false
+  proof sealing.equal_seals(given.bytes, record.bytes)
+  crc.crc32(0, given.bytes) == crc.crc32(0, record.bytes)
+}
+
+fn is_refused_at_start(catalogue: [u8]) -> Bool {
+  var records = CheckedRecords(catalogue)
+  _ = records.next() catch _ { return records.position == 0 }
+  false
 }
