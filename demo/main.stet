@@ -1,5 +1,6 @@
-// Writes three specimens into one catalogue, lists them, and then tries a record that's cut short.
-import herbarium { Record, Records, Specimen }
+// Writes three specimens into a checked catalogue and lists them. Then it cuts the last write
+// short, appends more, and lists what it can.
+import herbarium { CheckedRecords, Record, Specimen }
 
 fn small_catalogue() -> List<u8> {
   var catalogue = List<u8>(), specimen = Specimen.new()
@@ -7,19 +8,19 @@ fn small_catalogue() -> List<u8> {
   specimen.set_text(:scientific_name, "Linnaea borealis")
   specimen.set_text(:collector, "Carl von Linné")
   specimen.set_number(:elevation_m, 640)
-  specimen.write(edit catalogue)
+  specimen.write_checked(edit catalogue)
 
   // This one grew at sea level, and its label has a blank where the collector should be.
   specimen.clear()
   specimen.set_number(:elevation_m, 0)
   specimen.set_text(:collector, "")
   specimen.set_text(:scientific_name, "Cakile maritima")
-  specimen.write(edit catalogue)
+  specimen.write_checked(edit catalogue)
 
   // Nothing is known of this one but its name.
   specimen.clear()
   specimen.set_text(:scientific_name, "Poa annua")
-  specimen.write(edit catalogue)
+  specimen.write_checked(edit catalogue)
 
   catalogue
 }
@@ -31,9 +32,23 @@ fn describe(record: Record) -> Text {
   "{name}: collector {collector}, elevation {elevation} ({record.bytes.size} bytes)"
 }
 
+fn list_until_refused(catalogue: [u8]) {
+  var records = CheckedRecords(catalogue)
+  loop {
+    next = records.next() catch refusal {
+      Console.print("Refused at byte {records.position}: {refusal}")
+      return
+    }
+
+    record = next else return
+    Console.print(record.text(:scientific_name) else "Unnamed")
+  }
+}
+
 fn main() {
   catalogue = small_catalogue()
-  for record in Records(catalogue) { Console.print(describe(record)) }
+  for record in CheckedRecords(catalogue) { Console.print(describe(record)) }
 
-  _ = Record.read(catalogue[..40]) catch damage { Console.print("Refused: {damage}") }
+  Console.print("With its last byte lost, and more written after that:")
+  list_until_refused(catalogue[..catalogue.size - 1] + small_catalogue())
 }

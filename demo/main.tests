@@ -8,6 +8,9 @@ test "the demo tells blank and zero from not recorded, and refuses a cut record"
     `Linnaea borealis: collector "Carl von Linné", elevation 640 m (62 bytes)`,
     `Cakile maritima: collector "", elevation 0 m (45 bytes)`,
     "Poa annua: collector not recorded, elevation not recorded (36 bytes)",
-    "Refused: the record is shorter than its bitmap and offsets say",
+    "With its last byte lost, and more written after that:",
+    "Linnaea borealis",
+    "Cakile maritima",
+    "Refused at byte 123: the record isn't as it was written: it was cut short or changed",
   ]
 }
