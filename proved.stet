@@ -198,11 +198,7 @@ pub fn checked_catalogue_reads_back(entries: [Entry], later: [u8]) -> Bool fails
   claim terminates
 
   var bytes = List<u8>()
-  for at, entry in entries {
-    invariant bytes + sealed_from(entries, at, later) == sealed_from(entries, 0, later)
-
-    entry.write_checked(edit bytes)
-  }
+  for entry in entries { entry.write_checked(edit bytes) }
 
   bytes.extend(later)
   var records = CheckedRecords(bytes)
@@ -250,7 +246,6 @@ pub fn checked_refuses_a_cut_end(record: Record, kept: Size) -> Bool {
   var bytes = List<u8>()
   record.write_checked(edit bytes)
   proof meaning.cutting_keeps_the_table(record.bytes, max(kept - 8, 0))
-  prove if kept >= 8 { bytes[..kept][8..] == record.bytes[..kept - 8] }
   is_refused_at_start(bytes[..kept])
 }
 

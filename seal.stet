@@ -13,7 +13,6 @@
 must not panic
 
 import crc
-import ./encoding
 import ./sealing
 
 internal const size = 8
@@ -27,7 +26,5 @@ internal inline fn of(record: [u8]) -> [u8; size] {
 
   length = u16(min(record.size, 0xffff)).le_bytes()
   sum = crc.crc32(0, record).le_bytes()
-  proof little_endian_same(length, encoding.low_bytes(min(record.size, 0xffff), 2))
-  proof little_endian_same(sum, encoding.low_bytes(crc.crc32_of(0, record), 4))
   [mark[0], mark[1], length[0], length[1], sum[0], sum[1], sum[2], sum[3]]
 }

@@ -35,10 +35,9 @@ pub proof fn is_found(record: [u8], later: [u8]) {
   claim begins_sealed(sealed(record) + later) and first_record(sealed(record) + later) == record
 
   meaning.later_bytes_are_ignored(record, later)
-  prove (sealed(record) + later)[8..] == record + later
 }
 
-// If the change moves the record's end, the seal's size shows it. Otherwise its CRC does.
+// A write with one byte changed isn't found, whatever follows it.
 pub proof fn shows_changed_byte(record: [u8], at: Int, byte: u8, later: [u8]) {
   require meaning.is_record(record), record.size < 65_535
   require 0 <= at < 8 + record.size, byte != sealed(record)[at]
@@ -50,14 +49,15 @@ pub proof fn shows_changed_byte(record: [u8], at: Int, byte: u8, later: [u8]) {
   if not begins_sealed(bytes) { return }
   spec found = first_record(bytes)
   if at < 8 {
-    prove bytes[8..] == record + later
     meaning.later_bytes_are_ignored(record, later)
-    prove found == record
-    prove bytes[..8][at] == byte
   } else {
     prove bytes[..8] == seal(record)
+
+    // The seal's size shows that the change didn't move the record's end.
     equal_seals(found, record)
     prove found == record.with_item_at(at - 8, byte)
+
+    // So just one byte differs, which a CRC always shows.
     crc.crc32_shows_change(0, record, at - 8, byte)
   }
 }
@@ -67,9 +67,4 @@ pub proof fn equal_seals(one: [u8], other: [u8]) {
 
   claim min(one.size, 65_535) == min(other.size, 65_535)
   claim crc.crc32_of(0, one) == crc.crc32_of(0, other)
-
-  prove seal(one)[2..4] == encoding.low_bytes(min(one.size, 65_535), 2)
-  prove seal(other)[2..4] == encoding.low_bytes(min(other.size, 65_535), 2)
-  prove seal(one)[4..] == encoding.low_bytes(crc.crc32_of(0, one), 4)
-  prove seal(other)[4..] == encoding.low_bytes(crc.crc32_of(0, other), 4)
 }
