@@ -6,22 +6,25 @@ the set bits before an attribute leads straight to its value. Reading copies and
 Add it to your program with `stet add PATH/TO/THIS/FOLDER local/herbarium`, and then:
 
 ```stet
-import local/herbarium { Record, Specimen }
+import local/herbarium { CheckedRecords, Specimen }
 
 fn main() {
-  var specimen = Specimen.new()
+  var catalogue = List<u8>(), specimen = Specimen.new()
   specimen.set_text(:collector, "Carl von Linné")
   specimen.set_number(:elevation_m, 0)
-  bytes = specimen.encode()
+  specimen.write_checked(edit catalogue)
 
-  record = Record.read(bytes)  // This fails if the bytes aren't one whole record.
-  Console.print(record.text(:collector) else "unknown")  // Carl von Linné
-  Console.print("{record.number(:elevation_m) == 0}")  // true
-  Console.print("{record.text(:leaf_shape) is none}")  // true
+  // This fails at a record that isn't as it was written.
+  for record in CheckedRecords(catalogue) {
+    Console.print(record.text(:collector) else "unknown")  // Carl von Linné
+    Console.print("{record.number(:elevation_m) == 0}")  // true
+    Console.print("{record.text(:leaf_shape) is none}")  // true
+  }
 }
 ```
 
-demo/main.stet writes and lists a small catalogue. To try it: `stet build demo/main.stet -o tmp/demo && tmp/demo`.
+demo/main.stet writes and lists a small checked catalogue. To try it:
+`stet build demo/main.stet -o tmp/demo && tmp/demo`.
 
 ## Calls
 attributes.stet lists the 120 text attributes and the 80 numbers. Asking for the wrong kind doesn't
@@ -32,17 +35,66 @@ compile. A number is any `Int`, and a text can have any size.
 | `Specimen.new()` | Starts a specimen with no attributes. |
 | `set_text(a, text)`, `set_number(a, n)` | Set or replace an attribute, in any order. |
 | `remove_text(a)`, `remove_number(a)`, `clear()` | Make one attribute missing, or all of them. `clear` keeps the memory, for reuse. |
-| `encode()`, `write(edit bytes)` | Return the specimen's record, or append it to a catalogue. |
+| `write_checked(edit bytes)` | Appends a `Specimen`, or a stored `Record` unchanged, to a checked catalogue. |
+| `for record in CheckedRecords(bytes)` | Goes through a checked catalogue, and fails with `Refused` at a record that isn't as it was written. |
+| `encode()`, `write(edit bytes)` | Return the specimen's record, or append it to an unchecked catalogue. |
 | `Record.read(bytes)` | Checks that the bytes are exactly one record and borrows them, or fails with `Damaged`. |
 | `Record.read_first(bytes)` | The same, but other bytes may follow. The record's own are in its `bytes`. |
 | `text(a)`, `number(a)` | Return the value, or `none` if it's missing. `text` fails with `NotUtf8` if its bytes aren't text. |
 | `has_text(a)`, `has_number(a)` | Say whether an attribute is present. |
 | `for (a, text) in record.texts()`, and the same with `numbers()` | Go through just the attributes that are present, in the format's order. That's the quick way to read a whole record. `texts` fails with `NotUtf8` when it comes to a bad one. |
-| `for record in Records(bytes)` | Goes through a catalogue, and fails at a damaged record. |
-| `records.next()`, `records.position` | Give the next record, and say where the one after it starts. After a failure, `position` is where the refused record starts. |
+| `for record in Records(bytes)` | Goes through an unchecked catalogue, and fails with `Damaged` at a record whose bitmap and offsets don't fit. |
+| `records.next()`, `records.position` | With either reader, give the next record, and say where the write after it began. After a failure, `position` is where the refused record's write began, and `next` fails again. |
 
-A `for` loop uses up a `Records` or a `texts()`, and neither can be copied. To know where you are, or
-to go on after a bad text, call `next` yourself:
+A `for` loop uses up a `CheckedRecords`, a `Records` or a `texts()`, and none of them can be copied.
+To know where you are, or to go on after a bad text, call `next` yourself, as the demo does.
+
+## Which reader goes with which catalogue
+| Catalogue | Written by | Read by |
+|-|-|-|
+| Checked, which is the way to keep specimens | `write_checked` | `CheckedRecords` |
+| Unchecked, as every older one is | `write`, or `encode`'s records end to end | `Records` |
+
+**A refusal at position 0 may only mean that you used the wrong reader, so never trim there.**
+`CheckedRecords` refuses a sound unchecked catalogue at 0, and `Records` can't read a checked one.
+Don't mix the two kinds of write in one catalogue. This moves an old one across, along with any
+damage that `Records` can't see:
+
+```stet
+var checked = List<u8>()
+for record in Records(unchecked) { record.write_checked(edit checked) }
+```
+
+### A checked catalogue
+A write needs none of the earlier bytes, so you can write to an empty list and append that to a
+file. Two checked catalogues end to end are one, and no bytes at all is an empty one.
+
+A record that was cut short, whatever follows it, or that has a changed byte, is refused before you
+get any value from it. The whole records before it are given first. If the bytes after a cut happen
+to equal those that were lost, that record is whole and is given, and the next is refused.
+
+| `Refused` | What's wrong |
+|-|-|
+| `altered` | The record was cut short or changed. |
+| `unmarked` | No checked record starts there. The bytes are damaged, or were written unchecked. |
+
+Its limits are these:
+- Damage may pass by chance, about once in four billion at most.
+- Forgery isn't caught, since anyone can work out a checksum.
+- Nor is the loss of whole records, as when a catalogue is cut exactly between two.
+- The reader doesn't find the good records beyond a damaged one, so keep a copy of whatever you cut
+  away.
+
+### An unchecked catalogue, or a lone record
+There's no checksum, so:
+- A changed byte can give a different value.
+- A catalogue that's cut exactly between two records reads as a shorter one.
+- **A record that's cut short is usually accepted if other records follow it.** `Records` and
+  `read_first` take its missing bytes from the next one, and give wrong values. A failure may come
+  only at the next record, or not at all.
+
+So if a write to an unchecked catalogue may have been cut off, don't append until `whole_size` equals
+its size. Keep a copy of whatever you cut away, since good records may follow a damaged one.
 
 ```stet
 // Returns how many bytes the catalogue has before the first record that's refused.
@@ -63,28 +115,20 @@ fn whole_size(catalogue: [u8]) -> Int {
 | That width, for each set bit | Where the attribute's value ends |
 | The rest | The values: UTF-8, or 1 to 8 bytes of two's complement |
 
-layout.stet has the details. There's no checksum, and a catalogue is just its records end to end. So
-keep a checksum with it if any of these can happen:
-- A changed byte can give a different value.
-- A catalogue that's cut exactly between two records reads as a shorter one.
-- **A record that's cut short is usually accepted if other records follow it.** `Records` and
-  `read_first` take its missing bytes from the next one, and give wrong values. A failure may come
-  only at the next record, or not at all.
-
-So if a write may have been cut off, don't append until `whole_size`, above, equals the catalogue's
-size. Keep a copy of whatever you cut away, since good records may follow a damaged one.
+layout.stet has the details. An unchecked catalogue is just its records end to end. A checked one has
+a seal of 8 bytes before each, with a mark, the record's size and its CRC-32, as seal.stet describes.
 
 ## Speed
-test/spreadsheet.stet times a million specimens of 6 to 12 attributes each, which take 155 MB. These
-are its best times on one core:
+test/spreadsheet.stet times a million specimens of 6 to 12 attributes each, which take 163 MB in a
+checked catalogue and 155 MB in an unchecked one. These are its best times on one core:
 
-| Job | Time |
-|-|-|
-| Encode them, with one `Specimen` that's reused | 95 ms |
-| Check every record | 11 ms |
-| Query them once, by two or three attributes | 21 ms |
-| Read out every value, by `texts()` and `numbers()` | 68 ms |
-| Write them anew, with one in seven corrected | 50 ms |
+| Job | Checked | Unchecked |
+|-|-|-|
+| Encode them, with one `Specimen` that's reused | 130 ms | 105 ms |
+| Check every record | 43 ms | 11 ms |
+| Query them once, by two or three attributes | 60 ms | 22 ms |
+| Read out every value, by `texts()` and `numbers()` | 102 ms | 73 ms |
+| Write them anew, with one in seven corrected | 103 ms | 55 ms |
 
 To time it yourself: `stet build test/spreadsheet.stet -o tmp/spreadsheet && tmp/spreadsheet 10`.
 The time that it prints for queries is for ten of them.
@@ -94,8 +138,9 @@ Checking is quickest for a record with up to 16 attributes and under 64 KB of va
 A `Specimen` takes about 700 bytes at this size, so keep many specimens as records instead.
 
 ## What's proved
-The claims rest on two plain statements of the format, which share no code with the package:
-meaning.stet says what some bytes mean, and encoding.stet says which bytes a specimen is written as.
+The claims rest on three plain statements of the format, which share no code with the package:
+meaning.stet says what some bytes mean, encoding.stet says which bytes a specimen is written as, and
+sealing.stet says what a checked catalogue adds.
 
 **Writing and reading back.** These hold for any attributes and any size. proved.stet states most of
 them by making the real calls.
@@ -106,7 +151,8 @@ them by making the real calls.
   attributes' final values. `write` leaves what's already in the output.
 - A record has 26 bytes, and an offset and a value for each attribute that's present. So a missing
   one costs only its bit. Offsets and numbers take the fewest bytes that hold them.
-- A catalogue gives back the record of each specimen that was written to it, in turn, and then ends.
+- An unchecked catalogue gives back the record of each specimen that was written to it, in turn, and
+  then ends.
 - None of a `Specimen`'s calls can panic.
 
 **Reading.** These hold for any bytes.
@@ -124,20 +170,37 @@ them by making the real calls.
 - Checking a record, reading or listing its attributes and going through a catalogue never panic or
   allocate.
 
+**A checked catalogue.**
+- `write_checked` appends exactly the record and its 8-byte seal, whatever is already there, and
+  can't panic.
+- Specimens and stored records that were written whole are given back the same and in order, whatever
+  follows them. `position` is then at the end of those writes, and if nothing is left the reader ends.
+- For any bytes, `CheckedRecords` ends only when no byte is left. Otherwise it gives a record exactly
+  when a whole one with its own seal is at its position, and if not, it fails and stays there. It
+  never panics or allocates.
+- A write with one byte changed is always refused, whatever follows it, if its record is under 65,535
+  bytes.
+- A write that's cut anywhere is always refused if nothing follows it.
+- Whatever follows a write that's cut after its seal, a record that's given in its place has the same
+  CRC-32. That a wrong one does so about once in four billion is the usual estimate for a 32-bit CRC,
+  and isn't proved.
+
 The proofs assume the claims of Stet's own library, and don't cover running out of memory. Some
 indexes are still checked as the code runs, but it's proved that none of those checks can fail. So a
 program that says `must not panic` can make every call, as test/strict_caller.sh shows.
 
 ## What's only tested
 - That the format stays the same from one version to the next. A proof would still pass if the code
-  and its statements changed together, so tests/saved.tests keeps a record from the first version,
-  and attributes.tests fixes the order of the attributes.
+  and its statements changed together, so tests/saved.tests keeps a record from the first version
+  and its seal, and attributes.tests fixes the order of the attributes.
+- That a checked catalogue refuses a cut with more after it, zeros and other stray bytes, and an
+  unchecked catalogue. Each of those could pass by chance, so tests/checked.tests tries them.
 - That opening a record and reading one attribute doesn't go through the other values.
   test/long_neighbour.stet checks that by the time that it takes.
 - That a specimen which is changed over and over stays in bounded memory.
-- That a caller can't be left with a `Records` or a `texts()` that a loop didn't advance.
+- That a caller can't be left with either reader or a `texts()` that a loop didn't advance.
   test/stale_iterator.sh checks that the compiler refuses such programs.
-- Which kind of `Damaged` a refusal gives, and which attribute a `NotUtf8` names.
+- Which kind of `Damaged` or `Refused` a refusal gives, and which attribute a `NotUtf8` names.
 
 The tests also compare the writer and the reader with a slow version of the format in plain.tests,
 and run the built code on a million specimens. The times above are measured, and no test holds the
