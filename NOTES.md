@@ -1,7 +1,11 @@
 # Notes
 
 ## Open questions about the spec
-None.
+- A record can be built to end with the start of a longer write, which goes on past a whole write
+  that comes straight after the record. The same bytes could be two sound writes, or a cut record
+  that the longer write made whole, and salvage can't give both. It takes the two sound writes, as
+  the checked reader does, since an undamaged catalogue has to come out byte for byte. README.md
+  counts this as forgery. Is that the right choice?
 
 ## Rules that must always hold
 1. Whatever I write reads back the same, and setting one attribute never changes another.
@@ -11,14 +15,23 @@ None.
 4. No bytes, however damaged, can crash the program that reads them.
 5. Reading an attribute allocates nothing, and doesn't look at any other attribute's value. Nor does
    listing a record's texts or numbers allocate. `Record.read` and `read_first` look at no value.
-   Going through a checked catalogue may look at every byte, but allocates nothing.
+   Going through a checked catalogue, or salvaging one, may look at every byte, but allocates
+   nothing.
 6. An attribute that I left out costs one bit.
 7. A record or a catalogue that I saved means the same in every later version.
 8. However my writes to a checked catalogue were cut off or changed, and whatever was appended
    afterwards, it never gives me a record that I didn't write, apart from a chance of about one in
-   four billion.
+   four billion. Salvage has README.md's limits too (rule 10).
 9. An undamaged checked catalogue gives back every record that I wrote, the same and in order, and
    then ends.
+10. Damage to some writes never costs me another write whose bytes are all still there. Salvage
+    gives it once and in order, and gives no record that I didn't write, within README.md's limits.
+11. Salvage passes over nothing in silence. Every byte is in a given record's write or in a stretch,
+    and never in both. It always ends, and never fails.
+12. The checked reader goes through a repaired catalogue without a refusal, and gives exactly the
+    records that salvage gave.
+13. Repair gives an undamaged catalogue back byte for byte, and never turns some bytes into an empty
+    catalogue.
 
 ## Other rules
 - Specimens with the same attributes encode to the same bytes, in whatever order they were set.
@@ -28,5 +41,9 @@ None.
 - `texts()` moves on past a text that isn't UTF-8, so after that failure `next` gives the rest.
 - `Records` stays at a damaged record, and fails again if it's asked for the next.
 - A checked catalogue whose last 1 to 7 bytes are left over fails with `altered`, whatever they are.
+- A stretch's refusal goes by all the bytes from its start on, so 3 zeros are `unmarked` before a
+  write, and `altered` at the catalogue's end.
+- If a cut record was made whole by a write that's itself damaged, the record is given, and the
+  stretch starts where it ends.
 - Numbers are whole, and a measurement has its unit in its name, as in `latitude_microdegrees`.
 - A number's range isn't checked against its meaning, so a `collection_month` of 13 is stored as given.
