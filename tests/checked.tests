@@ -1,12 +1,7 @@
 // What a caller gets back from a checked catalogue, whole or damaged.
 
 import herbarium { CheckedRecords, NotUtf8, Record, Records, Refused, Specimen, TextAttribute }
-
-fn catalogue_of(specimens: [Specimen]) -> List<u8> {
-  var catalogue = List<u8>()
-  for specimen in specimens { specimen.write_checked(edit catalogue) }
-  catalogue
-}
+import ./samples { Write, below_sea, cakile, catalogue_of, from_abisko, linnaea, poa }
 
 // The bytes of each record that was given, and the reader's position when it stopped.
 data Reading { given: List<List<u8>>, stop: Stop }
@@ -33,35 +28,6 @@ fn refused_after(specimens: [Specimen]) -> Reading {
     given: specimens.map(specimen => specimen.encode()),
     stop: :refused(catalogue_of(specimens).size),
   }
-}
-
-fn cakile() -> Specimen {
-  var specimen = Specimen.new()
-  specimen.set_text(:scientific_name, "Cakile maritima")
-  specimen.set_text(:collector, "")
-  specimen.set_number(:elevation_m, 0)
-  specimen
-}
-
-fn linnaea() -> Specimen {
-  var specimen = Specimen.new()
-  specimen.set_text(:scientific_name, "Linnaea borealis")
-  specimen.set_text(:collector, "Carl von Linné")
-  specimen.set_number(:elevation_m, 640)
-  specimen
-}
-
-fn poa() -> Specimen {
-  var specimen = Specimen.new()
-  specimen.set_text(:scientific_name, "Poa annua")
-  specimen
-}
-
-fn from_abisko() -> Specimen {
-  var specimen = Specimen.new()
-  specimen.set_text(:locality, "Birch wood above the lake, 2 km north of Abisko")
-  specimen.set_number(:elevation_m, 640)
-  specimen
 }
 
 test "a whole catalogue gives each record in turn, and then ends" {
@@ -96,11 +62,9 @@ test "a cut record doesn't swallow a later one that just fills the gap" {
 }
 
 test "a cut record is given if the next write makes it whole, and that one is refused" {
-  var below_sea = linnaea()
-  below_sea.set_number(:elevation_m, -300)  // Its last byte is the first of any write.
-  whole = catalogue_of([cakile(), below_sea])
+  whole = catalogue_of([cakile(), below_sea()])
   bytes = whole[..whole.size - 1] + catalogue_of([poa()])
-  expect read_all(bytes) == refused_after([cakile(), below_sea])
+  expect read_all(bytes) == refused_after([cakile(), below_sea()])
 }
 
 test "zeros neither finish a cut record nor count as one" {
@@ -176,30 +140,6 @@ test "a stored record is given as it was written, even with a text that isn't UT
   record = try CheckedRecords(bytes).first()
   expect record.has_text(:scientific_name)
   expect record.text(:scientific_name) fails NotUtf8 { attribute: :scientific_name }
-}
-
-// A specimen, and what went wrong as it was written or afterwards.
-data Write { locality: Text?, elevation: Int?, mishap: Mishap? }
-type Mishap = loses(u8) | keeps(u8) | changes(u8, u8) | gains(List<u8>)
-
-fn Write.specimen(self) -> Specimen {
-  var specimen = Specimen.new()
-  if @locality is some(locality) { specimen.set_text(:locality, locality) }
-  if @elevation is some(elevation) { specimen.set_number(:elevation_m, elevation) }
-  specimen
-}
-
-fn Write.stored(self) -> List<u8> {
-  var bytes = catalogue_of([@specimen()])
-  mishap = @mishap else return bytes
-  match mishap {
-    :loses(count) => bytes.truncate(bytes.size - Int(count) % bytes.size)
-    :keeps(count) => bytes.truncate(Int(count) % bytes.size)
-    :changes(at, byte) => bytes[Int(at) % bytes.size] = byte
-    :gains(more) => bytes.extend(more)
-  }
-
-  bytes
 }
 
 // A reader that's told what was written needs to know nothing of the format. It gives a specimen
