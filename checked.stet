@@ -58,7 +58,7 @@ pub CheckedRecords is Iterator {
 }
 
 // Returns the record after the seal that the bytes begin with, if that's its seal.
-inline fn unseal_first(bytes: [u8]) -> Record fails Refused {
+internal inline fn unseal_first(bytes: [u8]) -> Record fails Refused {
   claim succeeds == sealing.begins_sealed(bytes)
   claim if succeeds { result.bytes == sealing.first_record(bytes) }
 

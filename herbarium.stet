@@ -6,6 +6,7 @@ import ./attributes
 import ./catalogue
 import ./checked
 import ./record
+import ./salvage
 import ./specimen
 
 pub type TextAttribute = attributes.TextAttribute
@@ -19,3 +20,6 @@ pub type NotUtf8 = record.NotUtf8
 pub type Records = catalogue.Records
 pub type CheckedRecords = checked.CheckedRecords
 pub type Refused = checked.Refused
+pub type Salvage = salvage.Salvage
+pub type Salvaged = salvage.Salvaged
+pub type Stretch = salvage.Stretch

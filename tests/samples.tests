@@ -1,12 +1,20 @@
 // Specimens and damaged writes, for the tests of a checked catalogue.
 
-import herbarium { Specimen }
+import herbarium { Record, Specimen }
 
 pub fn catalogue_of(specimens: [Specimen]) -> List<u8> {
   var catalogue = List<u8>()
   for specimen in specimens { specimen.write_checked(edit catalogue) }
   catalogue
 }
+
+pub fn unchecked_catalogue_of(specimens: [Specimen]) -> List<u8> {
+  specimens.flat_map(specimen => specimen.encode())
+}
+
+pub fn cut(bytes: [u8], lost: Size) -> List<u8> { copy bytes[..bytes.size - lost] }
+
+pub fn zeros(count: Size) -> List<u8> { List.filled(count, u8(0)) }
 
 pub fn cakile() -> Specimen {
   var specimen = Specimen.new()
@@ -42,6 +50,26 @@ pub fn from_abisko() -> Specimen {
   specimen.set_text(:locality, "Birch wood above the lake, 2 km north of Abisko")
   specimen.set_number(:elevation_m, 640)
   specimen
+}
+
+// The write of a stored record whose only value is these bytes, which start 35 bytes into it.
+pub fn write_holding(value: [u8]) -> List<u8> {
+  var specimen = Specimen.new(), write = List<u8>()
+  specimen.set_text(:remarks, "x".repeat(value.size))
+  stored = cut(specimen.encode(), value.size) + value
+  Record.read(stored).write_checked(edit write)
+  write
+}
+
+// Two spoiled writes and some zeros, then two whole writes, and then the start of another.
+pub fn much_damaged() -> List<u8> {
+  var changed = catalogue_of([from_abisko()])
+  changed[changed.size - 1] ^= 1
+  cut(catalogue_of([linnaea()]), 20)
+    + changed
+    + zeros(4096)
+    + catalogue_of([cakile(), poa()])
+    + catalogue_of([Specimen.new()])[..5]
 }
 
 // A specimen, and what went wrong as it was written or afterwards.

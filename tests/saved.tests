@@ -1,5 +1,5 @@
 import codec
-import herbarium { CheckedRecords, NumberAttribute, Record, Specimen, TextAttribute }
+import herbarium { CheckedRecords, NumberAttribute, Record, Salvage, Specimen, TextAttribute }
 
 // A record as the first version saved it. The proofs would still pass if the code and its claims
 // changed the format together, so these bytes must never be changed to suit them.
@@ -54,4 +54,11 @@ test "a checked catalogue that was saved is still read and written the same" {
   var written = List<u8>()
   Record.read(stored).write_checked(edit written)
   expect written == saved
+}
+
+test "a checked catalogue that was saved can be salvaged" {
+  stored = saved_record()
+  saved = (try codec.from_hex("fefd7101838877da")) + stored
+  damaged = saved[..100] + saved
+  expect Salvage(damaged).list() is [:stretch(_), :record(100, record)] and record.bytes == stored
 }
