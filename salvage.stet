@@ -13,42 +13,58 @@ pub type Salvaged = record(Size, Record) | stretch(Stretch)
 // Bytes in which no whole write starts. `refusal` is what `CheckedRecords` would say at `start`.
 pub data Stretch { start: Size, bytes: [u8], refusal: Refused }
 
-// What has been given so far accounts for the first `covered` bytes.
+// What has been given so far accounts for the first `covered` bytes. `last_start` is where the last
+// of those records' writes began, or 0 if there's none.
 //
 // It's unique since a `for` would otherwise run on a copy, and leave the caller's at the start.
-pub unique type Salvage { bytes: [u8], covered: Size } where covered <= bytes.size
+pub unique type Salvage { bytes: [u8], last_start: Size, covered: Size }
+  where last_start <= covered <= bytes.size
 
-pub fn Salvage.new(bytes: [u8]) -> Salvage { Salvage { bytes, covered: 0 } }
+pub fn Salvage.new(bytes: [u8]) -> Salvage { Salvage { bytes, last_start: 0, covered: 0 } }
 
 pub Salvage is Iterator {
   inline fn next(edit self) -> Salvaged? {
     if @covered == @bytes.size { return none }
-    start = @covered
-    record = checked.unseal_first(@bytes[start..]) catch refusal { return @recover(refusal) }
-    @covered += seal.size + record.bytes.size
-    :record(start, record)
+
+    // A whole write just here always comes first, so nothing that an undamaged catalogue's records
+    // hold can be taken for a write.
+    record = checked.unseal_first(@bytes[@covered..]) catch refusal { return @recover(refusal) }
+    @give(@covered, record)
   }
 }
 
 // Returns what comes next when no whole write starts at `covered`.
 fn Salvage.recover(edit self, refusal: Refused) -> Salvaged {
-  start = @covered
-  @covered = find_write(@bytes, start)
-  :stretch(Stretch { start, bytes: @bytes[start..@covered], refusal })
+  // The last record may have been cut, and made whole by the next write's first bytes. So that
+  // write may start inside it.
+  found = find_write(@bytes, @last_start, @covered)
+  if found is some((start, record)) and start < @covered { return @give(start, record) }
+
+  end = if found is some((start, _)) { start } else { @bytes.size }
+  stretch = Stretch { start: @covered, bytes: @bytes[@covered..end], refusal }
+  @covered = end
+  :stretch(stretch)
 }
 
-// Returns where the first whole write at or after `from` starts, or the end if there's none. A
+inline fn Salvage.give(edit self, start: Size, take record: Record) -> Salvaged {
+  @covered = start + seal.size + record.bytes.size
+  @last_start = start
+  :record(start, record)
+}
+
+// Returns the first whole write that starts at `from` or later, and ends beyond `covered`. A
 // damaged write's size can't be trusted, so this tries every mark.
-fn find_write(bytes: [u8], from: Size) -> Size {
+fn find_write(bytes: [u8], from: Size, covered: Size) -> (Size, Record)? {
   require from <= bytes.size
 
   var start = from
-  while bytes[start..].find_bytes(seal.mark) is some(gap) {
-    start += gap
-    record = checked.unseal_first(bytes[start..]) catch _ { none }
-    if record is not none { return start }
+  loop {
+    start += try bytes[start..].find_bytes(seal.mark)
+    whole = checked.unseal_first(bytes[start..]) catch _ { none }
+    if whole is some(record) and start + seal.size + record.bytes.size > covered {
+      return (start, record)
+    }
+
     start += 1
   }
-
-  bytes.size
 }

@@ -1,9 +1,9 @@
 // What a caller can get back from a damaged checked catalogue.
 
-import herbarium { Records, Refused, Salvage, Specimen }
+import herbarium { CheckedRecords, Records, Refused, Salvage, Specimen }
 import ./samples {
-  cakile, catalogue_of, cut, from_abisko, linnaea, much_damaged, poa, unchecked_catalogue_of,
-  write_holding, zeros,
+  Write, below_sea, cakile, catalogue_of, cut, far_below_sea, from_abisko, linnaea, much_damaged,
+  poa, unchecked_catalogue_of, with_false_overlap, write_holding, zeros,
 }
 
 // A record's start and its own bytes, or a stretch's start, size and refusal.
@@ -99,4 +99,77 @@ test "records are found on both sides of the largest size that a seal holds" {
   write = catalogue_of([large])
   expect salvage_all(cut(write, 1) + write)
     == [:stretch(0, write.size - 1, :altered), at(write.size - 1, large)]
+}
+
+test "if the next write made a cut record whole, both are given with no stretch" {
+  (specimen, lost) = each((below_sea(), 1), (far_below_sea(), 2))
+  bytes = cut(catalogue_of([cakile(), specimen]), lost) + catalogue_of([poa()])
+  expect salvage_all(bytes) == [at(0, cakile()), at(53, specimen), at(123 - lost, poa())]
+}
+
+test "if a damaged write made a cut record whole, the stretch starts where that record ends" {
+  bytes = cut(catalogue_of([below_sea()]), 1) + cut(catalogue_of([poa()]), 4)
+  expect salvage_all(bytes) == [at(0, below_sea()), :stretch(70, 39, :unmarked)]
+}
+
+test "however much a later write made good, it's given, and the writes wholly inside aren't" {
+  inner = catalogue_of([poa()])
+  later = catalogue_of([cakile()])
+  shared = each(1..53)
+  holder = write_holding(inner + later[..shared])
+  expect salvage_all(cut(holder, shared) + later)
+    == [:record(0, copy holder[8..]), at(79, cakile())]
+}
+
+test "a whole write straight after a record comes before one that starts inside it" {
+  bytes = with_false_overlap()
+  expect CheckedRecords(bytes[35..]).count() == 1
+  expect salvage_all(bytes) == [:record(0, copy bytes[8..70]), at(70, poa())]
+}
+
+// A salvage that's told what was written needs to know nothing of the format. It gives a specimen
+// wherever all of its write is found. That's right as long as no specimen holds a write.
+fn salvage_knowing(written: [Specimen], catalogue: [u8]) -> List<Given> {
+  writes = written.map(specimen => catalogue_of([specimen]))
+  var given = List<Given>(), covered = 0
+  for start in 0..catalogue.size {
+    index = writes.find_where(write => catalogue[start..].starts_with(write)) else continue
+    if covered < start { given.push(stretch_of(catalogue, covered, start)) }
+    given.push(at(start, written[index]))
+    covered = start + writes[index].size
+  }
+
+  if covered < catalogue.size { given.push(stretch_of(catalogue, covered, catalogue.size)) }
+  given
+}
+
+fn stretch_of(catalogue: [u8], start: Int, end: Int) -> Given {
+  _ = CheckedRecords(catalogue[start..]).first() catch refusal {
+    return :stretch(start, end - start, refusal)
+  }
+
+  panic("the checked reader accepts a record that wasn't written")
+}
+
+test "whatever befell the writes, just the whole ones are given" (writes: List<Write>) {
+  bytes = writes.flat_map(write => write.stored())
+  expect salvage_all(bytes) == salvage_knowing(writes.map(write => write.specimen()), bytes)
+}
+
+// Generated writes seldom make each other whole, so this tries all the ways that three can.
+test "any three writes that may complete each other give just the whole ones" {
+  specimens = [poa(), below_sea(), far_below_sea()]
+  pieces = specimens.flat_map(specimen => {
+    write = catalogue_of([specimen])
+    [1, 2, write.size - 2, write.size - 1, write.size].map(kept => copy write[..kept])
+  })
+
+  for first in pieces {
+    for second in pieces {
+      for third in pieces {
+        bytes = first + second + third
+        expect salvage_all(bytes) == salvage_knowing(specimens, bytes)
+      }
+    }
+  }
 }

@@ -39,6 +39,13 @@ pub fn below_sea() -> Specimen {
   specimen
 }
 
+// The same, but its last two bytes are the first two of any write.
+pub fn far_below_sea() -> Specimen {
+  var specimen = linnaea()
+  specimen.set_number(:elevation_m, -514)
+  specimen
+}
+
 pub fn poa() -> Specimen {
   var specimen = Specimen.new()
   specimen.set_text(:scientific_name, "Poa annua")
@@ -59,6 +66,11 @@ pub fn write_holding(value: [u8]) -> List<u8> {
   stored = cut(specimen.encode(), value.size) + value
   Record.read(stored).write_checked(edit write)
   write
+}
+
+// Undamaged writes, of which the first ends with the start of one that holds the second.
+pub fn with_false_overlap() -> List<u8> {
+  write_holding(write_holding(catalogue_of([poa()]))[..35]) + catalogue_of([poa()])
 }
 
 // Two spoiled writes and some zeros, then two whole writes, and then the start of another.
