@@ -6,6 +6,7 @@ import ./attributes
 import ./catalogue
 import ./checked
 import ./record
+import ./repairs
 import ./salvage
 import ./specimen
 
@@ -23,3 +24,12 @@ pub type Refused = checked.Refused
 pub type Salvage = salvage.Salvage
 pub type Salvaged = salvage.Salvaged
 pub type Stretch = salvage.Stretch
+pub type Repair = repairs.Repair
+pub type Loss = repairs.Loss
+pub type NothingToKeep = repairs.NothingToKeep
+
+// Appends the write of each record that `Salvage` gives, unchanged and in order. If the catalogue
+// has bytes but no whole write, it fails and leaves the output as it was.
+pub fn repair(catalogue: [u8], edit output: List<u8>) -> Repair fails NothingToKeep {
+  repairs.repair(catalogue, edit output)
+}
