@@ -41,8 +41,9 @@ pub fn print_good_texts(record: herbarium.Record) {
 CODE
 
 # The same goes for `count`, `map` and any function that takes an iterator. Each needs a copy to
-# leave the caller a stale one, so an iterator that can stop at a failure has to allow no copy.
-for iterator in Records CheckedRecords Texts; do
+# leave the caller a stale one, so neither a catalogue's reader nor an iterator that can stop at a
+# failure may allow a copy.
+for iterator in Records CheckedRecords Salvage Texts; do
   expect_refused "copying $iterator" 'unmet-trait: .* be copied' <<CODE
 pub fn twin(original: herbarium.$iterator) -> herbarium.$iterator { copy original }
 CODE
