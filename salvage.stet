@@ -4,7 +4,9 @@
 must not panic
 
 import ./checked { Refused }
+import ./meaning
 import ./record { Record }
+import ./salvaging
 import ./seal
 
 // A record comes with the position where its write began.
@@ -17,13 +19,32 @@ pub data Stretch { start: Size, bytes: [u8], refusal: Refused }
 // of those records' writes began, or 0 if there's none.
 //
 // It's unique since a `for` would otherwise run on a copy, and leave the caller's at the start.
-pub unique type Salvage { bytes: [u8], last_start: Size, covered: Size }
-  where last_start <= covered <= bytes.size
+pub unique type Salvage {
+  internal readonly bytes: [u8],
+  internal readonly last_start: Size,
+  internal readonly covered: Size,
+} where last_start <= covered <= bytes.size
 
-pub fn Salvage.new(bytes: [u8]) -> Salvage { Salvage { bytes, last_start: 0, covered: 0 } }
+pub fn Salvage.new(bytes: [u8]) -> Salvage {
+  claim result.bytes == bytes and result.last_start == 0 and result.covered == 0
+  claim never allocates
+
+  Salvage { bytes, last_start: 0, covered: 0 }
+}
 
 pub Salvage is Iterator {
   inline fn next(edit self) -> Salvaged? {
+    claim @bytes == old @bytes
+    claim (result is none) == (old @covered == @bytes.size)
+    claim if result is some(given) {
+      @has_given(given, old @last_start, old @covered)
+    } else {
+      @last_start == old @last_start and @covered == old @covered
+    }
+
+    claim never allocates
+    claim terminates
+
     if @covered == @bytes.size { return none }
 
     // A whole write just here always comes first, so nothing that an undamaged catalogue's records
@@ -35,6 +56,10 @@ pub Salvage is Iterator {
 
 // Returns what comes next when no whole write starts at `covered`.
 fn Salvage.recover(edit self, refusal: Refused) -> Salvaged {
+  proved require @covered < @bytes.size, not salvaging.is_whole(@bytes, @covered)
+
+  claim @bytes == old @bytes and @has_given(result, old @last_start, old @covered)
+
   // The last record may have been cut, and made whole by the next write's first bytes. So that
   // write may start inside it.
   found = find_write(@bytes, @last_start, @covered)
@@ -57,8 +82,23 @@ inline fn Salvage.give(edit self, start: Size, take record: Record) -> Salvaged 
 fn find_write(bytes: [u8], from: Size, covered: Size) -> (Size, Record)? {
   require from <= bytes.size
 
+  spec first = salvaging.first_reaching(bytes, from, covered)
+
+  claim (result is none) == (first == bytes.size)
+  claim if result is some((at, found)) {
+    at == first
+      and found.bytes == salvaging.record_at(bytes, at)
+      and at + 8 + found.bytes.size <= bytes.size
+  }
+
   var start = from
   loop {
+    invariant from <= start <= first
+    decreases bytes.size - start
+
+    // The search for a mark can't pass that write, which begins with one.
+    prove first == bytes.size or (bytes[first] == 0xfe and bytes[first + 1] == 0xfd)
+    prove first == bytes.size or appears_at(bytes[start..], seal.mark, first - start)
     start += try bytes[start..].find_bytes(seal.mark)
     whole = checked.unseal_first(bytes[start..]) catch _ { none }
     if whole is some(record) and start + seal.size + record.bytes.size > covered {
@@ -66,5 +106,22 @@ fn find_write(bytes: [u8], from: Size, covered: Size) -> (Size, Record)? {
     }
 
     start += 1
+  }
+}
+
+// Whether this is what comes after the given state, and the salvage has moved just past it.
+internal spec fn Salvage.has_given(self, given: Salvaged, last_start: Int, covered: Int) -> Bool {
+  next = salvaging.next_write(@bytes, last_start, covered)
+  match given {
+    :record(start, record) => start == next
+      and next <= covered
+      and record.bytes == salvaging.record_at(@bytes, next)
+      and @last_start == next
+      and @covered == salvaging.end_of(@bytes, next)
+    :stretch(stretch) => stretch.start == covered
+      and covered < next
+      and stretch.bytes == meaning.between(@bytes, covered, next)
+      and @last_start == last_start
+      and @covered == next
   }
 }
