@@ -3,6 +3,7 @@
 must not panic
 
 import ./salvage { Salvage }
+import ./salvaging
 import ./seal
 
 // `was_needed` is whether `CheckedRecords` would refuse something in the catalogue. It can be true
@@ -22,13 +23,44 @@ NothingToKeep is Shown {
 }
 
 internal fn repair(catalogue: [u8], edit output: List<u8>) -> Repair fails NothingToKeep {
-  var was_needed = false, kept = 0, losses = List<Loss>(), end = 0
-  for salvaged in Salvage(catalogue) {
+  spec writes = salvaging.writes_left(catalogue, 0, 0)
+
+  claim fails
+    == (catalogue.size > 0 and salvaging.first_reaching(catalogue, 0, 0) == catalogue.size)
+  claim output == if succeeds { old output + writes } else { old output }
+  claim if succeeds {
+    result.was_needed == not salvaging.is_sound_from(catalogue, 0)
+  }
+
+  claim if succeeds and not result.was_needed { writes == catalogue }
+  claim terminates
+
+  var salvage = Salvage(catalogue), was_needed = false, kept = 0, losses = List<Loss>()
+  loop {
+    invariant salvage.bytes == catalogue and 0 <= kept <= salvage.covered
+    invariant output + salvaging.writes_left(catalogue, salvage.last_start, salvage.covered)
+      == old output + writes
+    invariant salvaging.is_sound_from(catalogue, 0)
+      == (not was_needed and salvaging.is_sound_from(catalogue, salvage.covered))
+    invariant was_needed or output == old output + catalogue[..salvage.covered]
+    invariant if kept == 0 {
+      output == old output
+        and salvage.last_start == 0
+        and (salvage.covered == 0 or salvage.covered == salvaging.first_reaching(catalogue, 0, 0))
+    } else {
+      salvaging.first_reaching(catalogue, 0, 0) < catalogue.size
+    }
+
+    decreases catalogue.size - salvage.covered
+
+    covered = salvage.covered
+    salvaged = salvage.next() else break
     match salvaged {
       :record(start, record) => {
-        if start < end { was_needed = true }
-        end = start + seal.size + record.bytes.size
-        output.extend(catalogue[start..end])
+        // If it starts inside the last record, the checked reader would refuse the rest of it.
+        if start < covered { was_needed = true }
+        proof salvaging.whole_is_sealed(catalogue, start)
+        output.extend(catalogue[start..start + seal.size + record.bytes.size])
         kept += 1
       }
       :stretch(stretch) => {

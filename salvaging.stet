@@ -41,3 +41,29 @@ pub spec fn first_reaching(bytes: [u8], from: Int, covered: Int) -> Int {
 pub spec fn next_write(bytes: [u8], last_start: Int, covered: Int) -> Int {
   if is_whole(bytes, covered) { covered } else { first_reaching(bytes, last_start, covered) }
 }
+
+// The writes of all the records that are still to be salvaged, end to end.
+pub spec fn writes_left(bytes: [u8], last_start: Int, covered: Int) -> [u8] {
+  decreases bytes.size - covered
+
+  if covered >= bytes.size { return [] }
+  next = next_write(bytes, last_start, covered)
+  if next > covered { return writes_left(bytes, last_start, next) }
+  sealing.sealed(record_at(bytes, next)) + writes_left(bytes, next, end_of(bytes, next))
+}
+
+// Whether the checked reader would get from here to the end with no refusal.
+pub spec fn is_sound_from(bytes: [u8], start: Int) -> Bool {
+  decreases bytes.size - start
+
+  start == bytes.size or (is_whole(bytes, start) and is_sound_from(bytes, end_of(bytes, start)))
+}
+
+pub proof fn whole_is_sealed(bytes: [u8], start: Int) {
+  require is_whole(bytes, start)
+
+  claim meaning.is_record(record_at(bytes, start))
+  claim bytes[start..end_of(bytes, start)] == sealing.sealed(record_at(bytes, start))
+
+  meaning.cutting_keeps_the_table(bytes[start..][8..], meaning.record_size(bytes[start..][8..]))
+}
