@@ -12,7 +12,7 @@ stet add "$package" local/herbarium
 cat > src/main.stet <<'END'
 must not panic
 
-import local/herbarium { CheckedRecords, Record, Records, Specimen }
+import local/herbarium { CheckedRecords, Record, Records, Salvage, Specimen, repair }
 
 fn main() {
   name = Env.get("NAME") else ""
@@ -28,6 +28,17 @@ fn main() {
   specimen.write_checked(edit checked)
   record.write_checked(edit checked)
   for listed in CheckedRecords(checked) { Console.print("{listed.has_text(:collector)}") }
+
+  checked.extend(name)
+  for salvaged in Salvage(checked) {
+    match salvaged {
+      :record(start, listed) => Console.print("{start} {listed.has_text(:collector)}")
+      :stretch(stretch) => Console.print("{stretch.start} {stretch.bytes.size} {stretch.refusal}")
+    }
+  }
+
+  var repaired = List<u8>()
+  Console.print("{repair(checked, edit repaired).kept}")
 
   specimen.remove_text(:collector)
   specimen.remove_number(:ploidy)
