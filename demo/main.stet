@@ -1,6 +1,6 @@
 // Writes three specimens into a checked catalogue and lists them. Then it cuts the last write
-// short, appends more, and lists what it can.
-import herbarium { CheckedRecords, Record, Specimen }
+// short, appends more, and lists what it can. Last, it recovers the records beyond the damage.
+import herbarium { CheckedRecords, Record, Salvage, Specimen, repair }
 
 fn small_catalogue() -> List<u8> {
   var catalogue = List<u8>(), specimen = Specimen.new()
@@ -25,8 +25,10 @@ fn small_catalogue() -> List<u8> {
   catalogue
 }
 
+fn name_of(record: Record) -> Str { record.text(:scientific_name) else "Unnamed" }
+
 fn describe(record: Record) -> Text {
-  name = record.text(:scientific_name) else "Unnamed"
+  name = name_of(record)
   collector = record.text(:collector).map(text => "\"{text}\"") else "not recorded"
   elevation = record.number(:elevation_m).map(metres => "{metres} m") else "not recorded"
   "{name}: collector {collector}, elevation {elevation} ({record.bytes.size} bytes)"
@@ -41,8 +43,43 @@ fn list_until_refused(catalogue: [u8]) {
     }
 
     record = next else return
-    Console.print(record.text(:scientific_name) else "Unnamed")
+    Console.print(name_of(record))
   }
+}
+
+// Names the sheets on either side of each stretch, and returns a copy of each stretch's bytes.
+fn set_aside_damage(catalogue: [u8]) -> List<List<u8>> {
+  var set_aside = List<List<u8>>(), previous: Str = "the start", is_after_damage = false
+  for salvaged in Salvage(catalogue) {
+    match salvaged {
+      :record(_, record) => {
+        previous = name_of(record)
+        if is_after_damage { Console.print("The next whole sheet is {previous}") }
+        is_after_damage = false
+      }
+      :stretch(stretch) => {
+        Console.print(
+          "{stretch.bytes.size} bytes are damaged at byte {stretch.start}, after {previous}"
+        )
+        set_aside.push(copy stretch.bytes)
+        is_after_damage = true
+      }
+    }
+  }
+
+  set_aside
+}
+
+// A real program would save the stretches before it replaces the damaged catalogue. They may hold
+// sound unchecked records, which repair leaves out.
+fn recover(damaged: [u8]) -> List<u8> {
+  set_aside = set_aside_damage(damaged)
+  var repaired = List<u8>()
+  report = repair(damaged, edit repaired)
+  Console.print(
+    "Kept {report.kept} records, and set aside {set_aside.sum(bytes => bytes.size)} bytes"
+  )
+  repaired
 }
 
 fn main() {
@@ -50,5 +87,14 @@ fn main() {
   for record in CheckedRecords(catalogue) { Console.print(describe(record)) }
 
   Console.print("With its last byte lost, and more written after that:")
-  list_until_refused(catalogue[..catalogue.size - 1] + small_catalogue())
+  damaged = catalogue[..catalogue.size - 1] + small_catalogue()
+  list_until_refused(damaged)
+
+  Console.print("Recovering it:")
+  var repaired = recover(damaged), again = Specimen.new()
+
+  Console.print("With the lost sheet entered again:")
+  again.set_text(:scientific_name, "Poa annua")
+  again.write_checked(edit repaired)
+  list_until_refused(repaired)
 }

@@ -1,6 +1,6 @@
 import system { FakeLog, FakeStdout }
 
-test "the demo tells blank and zero from not recorded, and refuses a cut record" {
+test "the demo tells blank and zero from not recorded, refuses a cut record, and recovers" {
   var stdout = FakeStdout.new()
   code = with Console = edit stdout, Log = FakeLog.new() { main() }
   expect code == 0
@@ -12,5 +12,16 @@ test "the demo tells blank and zero from not recorded, and refuses a cut record"
     "Linnaea borealis",
     "Cakile maritima",
     "Refused at byte 123: the record isn't as it was written: it was cut short or changed",
+    "Recovering it:",
+    "43 bytes are damaged at byte 123, after Cakile maritima",
+    "The next whole sheet is Linnaea borealis",
+    "Kept 5 records, and set aside 43 bytes",
+    "With the lost sheet entered again:",
+    "Linnaea borealis",
+    "Cakile maritima",
+    "Linnaea borealis",
+    "Cakile maritima",
+    "Poa annua",
+    "Poa annua",
   ]
 }
