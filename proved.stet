@@ -360,7 +360,6 @@ pub fn repaired_reads_back(catalogue: [u8]) -> Bool fails Refused {
   _ = repair(catalogue, edit repaired) catch _ { return repaired.is_empty() }
   var salvage = Salvage(catalogue), records = CheckedRecords(repaired)
   loop {
-    invariant salvage.bytes == catalogue
     invariant repaired[records.position..]
       == salvaging.writes_left(catalogue, salvage.last_start, salvage.covered)
     decreases catalogue.size - salvage.covered

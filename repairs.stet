@@ -37,6 +37,7 @@ internal fn repair(catalogue: [u8], edit output: List<u8>) -> Repair fails Nothi
 
   var salvage = Salvage(catalogue), was_needed = false, kept = 0, losses = List<Loss>()
   loop {
+    // This shows that `kept` can't overflow. Without it, the proof takes a long search.
     invariant salvage.bytes == catalogue and 0 <= kept <= salvage.covered
     invariant output + salvaging.writes_left(catalogue, salvage.last_start, salvage.covered)
       == old output + writes
