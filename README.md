@@ -23,7 +23,7 @@ fn main() {
 }
 ```
 
-demo/main.stet writes and lists a small checked catalogue. To try it:
+demo/main.stet writes and lists a small checked catalogue, then damages and recovers it. To try it:
 `stet build demo/main.stet -o tmp/demo && tmp/demo`.
 
 ## Calls
@@ -37,6 +37,8 @@ compile. A number is any `Int`, and a text can have any size.
 | `remove_text(a)`, `remove_number(a)`, `clear()` | Make one attribute missing, or all of them. `clear` keeps the memory, for reuse. |
 | `write_checked(edit bytes)` | Appends a `Specimen`, or a stored `Record` unchanged, to a checked catalogue. |
 | `for record in CheckedRecords(bytes)` | Goes through a checked catalogue, and fails with `Refused` at a record that isn't as it was written. |
+| `for salvaged in Salvage(bytes)` | Goes through a checked catalogue past any damage, and never fails. It gives `:record(start, record)` for each whole write, and `:stretch(stretch)` for the bytes between. Its `next()` gives one at a time. |
+| `repair(bytes, edit output)` | Appends each salvaged record's write to `output` and returns a `Repair`, or fails with `NothingToKeep`. |
 | `encode()`, `write(edit bytes)` | Return the specimen's record, or append it to an unchecked catalogue. |
 | `Record.read(bytes)` | Checks that the bytes are exactly one record and borrows them, or fails with `Damaged`. |
 | `Record.read_first(bytes)` | The same, but other bytes may follow. The record's own are in its `bytes`. |
@@ -44,15 +46,16 @@ compile. A number is any `Int`, and a text can have any size.
 | `has_text(a)`, `has_number(a)` | Say whether an attribute is present. |
 | `for (a, text) in record.texts()`, and the same with `numbers()` | Go through just the attributes that are present, in the format's order. That's the quick way to read a whole record. `texts` fails with `NotUtf8` when it comes to a bad one. |
 | `for record in Records(bytes)` | Goes through an unchecked catalogue, and fails with `Damaged` at a record whose bitmap and offsets don't fit. |
-| `records.next()`, `records.position` | With either reader, give the next record, and say where the write after it began. After a failure, `position` is where the refused record's write began, and `next` fails again. |
+| `records.next()`, `records.position` | With `CheckedRecords` or `Records`, give the next record, and say where the write after it began. After a failure, `position` is where the refused record's write began, and `next` fails again. |
 
-A `for` loop uses up a `CheckedRecords`, a `Records` or a `texts()`, and none of them can be copied.
-To know where you are, or to go on after a bad text, call `next` yourself, as the demo does.
+A `for` loop uses up a `CheckedRecords`, a `Records`, a `Salvage` or a `texts()`, and none of them
+can be copied. To know where you are, or to go on after a bad text, call `next` yourself, as the
+demo does.
 
 ## Which reader goes with which catalogue
 | Catalogue | Written by | Read by |
 |-|-|-|
-| Checked, which is the way to keep specimens | `write_checked` | `CheckedRecords` |
+| Checked, which is the way to keep specimens | `write_checked` | `CheckedRecords`, or `Salvage` if it's damaged |
 | Unchecked, as every older one is | `write`, or `encode`'s records end to end | `Records` |
 
 **A refusal at position 0 may only mean that you used the wrong reader, so never trim there.**
@@ -82,8 +85,74 @@ Its limits are these:
 - Damage may pass by chance, about once in four billion at most.
 - Forgery isn't caught, since anyone can work out a checksum.
 - Nor is the loss of whole records, as when a catalogue is cut exactly between two.
-- The reader doesn't find the good records beyond a damaged one, so keep a copy of whatever you cut
-  away.
+
+### Recovering a damaged checked catalogue
+`CheckedRecords` stops at the first damage. `Salvage` finds the good records beyond it, and `repair`
+makes a sound catalogue of them:
+
+```stet
+import io
+import local/herbarium { Salvage, Specimen, repair }
+
+fn main() {
+  damaged = io.read("catalogue")
+
+  // Find the damage, name the sheets beside it, and keep its bytes.
+  var previous: Str = "the start", is_after_damage = false
+  for salvaged in Salvage(damaged) {
+    match salvaged {
+      :record(_, record) => {
+        previous = (record.text(:barcode) catch _ { none }) else "a sheet with no barcode"
+        if is_after_damage { Console.print("The next whole sheet is {previous}") }
+        is_after_damage = false
+      }
+      :stretch(stretch) => {
+        Console.print("At byte {stretch.start}, after {previous}: {stretch.refusal}")
+        io.save("stretch-{stretch.start}", stretch.bytes)
+        is_after_damage = true
+      }
+    }
+  }
+
+  // This fails if no write is whole, and then the catalogue isn't replaced.
+  var catalogue = List<u8>()
+  report = repair(damaged, edit catalogue)
+  Console.print("Kept {report.kept} records, and left out {report.losses.size} stretches")
+
+  // Go on appending.
+  var specimen = Specimen.new()
+  specimen.set_text(:barcode, "UPS1000")
+  specimen.write_checked(edit catalogue)
+  io.save("catalogue", catalogue)
+}
+```
+
+**A stretch may hold sound unchecked records, which repair leaves out.** So keep its bytes before
+you replace the catalogue. `Records(stretch.bytes)` reads those that it begins with.
+
+A write is whole if `CheckedRecords` would accept it there. A `Stretch` runs to the next whole write
+or the end, however many writes were spoiled. It has its `start`, its `bytes`, and the `refusal`
+that `CheckedRecords` would give at that start. Records and stretches borrow the catalogue's bytes.
+If the next write's first bytes made a cut record whole, both are given, with no stretch between
+them.
+
+| `Repair` | What it says |
+|-|-|
+| `kept` | How many records were kept. |
+| `losses` | A `Loss` for each stretch, with its `start`, its `size`, and in `kept_before` how many records were kept before it. So the sheets beside it are the repaired catalogue's at `kept_before - 1` and `kept_before`, counting from 0. |
+| `was_needed` | Whether `CheckedRecords` would refuse something in the catalogue. Two writes that share bytes need repair, though nothing is lost. |
+
+An undamaged catalogue comes out byte for byte. If there are bytes but no whole write, `repair`
+fails with `NothingToKeep` and leaves your output as it was, since that may be a sound unchecked
+catalogue.
+
+Salvage has the checked catalogue's limits, and they go a little further:
+- **Inside a stretch, any whole write counts.** If a record's values spell a whole write, that's
+  never given while the record is whole. Once the record is damaged, it can't be told from one that
+  you wrote.
+- Chance applies to each place in the damage that looks like the start of a write.
+- A record can be forged to end with the start of a longer write. If another whole write begins just
+  where that record ends, salvage takes that one, as `CheckedRecords` does, and not the longer one.
 
 ### An unchecked catalogue, or a lone record
 There's no checksum, so:
@@ -135,12 +204,29 @@ The time that it prints for queries is for ten of them.
 Asking each record for all 200 attributes takes four times as long as listing the ones that it has.
 Checking is quickest for a record with up to 16 attributes and under 64 KB of values.
 
+test/recovery.stet times salvage and repair, also on one core:
+
+| Catalogue | Salvage | Repair |
+|-|-|-|
+| A million specimens in 128 MB, with a thousand damaged | 44 ms | 78 ms |
+| 100 MB of zeros between two writes | 7 ms | 7 ms |
+| The same with noise | 9 ms | 8 ms |
+| The same with a write's first two bytes, over and over | 1.3 s | 1.3 s |
+| The same with 1 MB that's built to be slow | 0.35 s | 0.35 s |
+| The same with 4 MB that's built to be slow | 7 s | 8 s |
+
+**Bytes that are built to be slow take time that grows with the square of their size.** Every few
+dozen bytes can start a write that claims all the rest, and only its CRC shows that it isn't whole.
+At that rate 100 MB would take over an hour, so limit the size or the time if you don't trust a
+catalogue's source. To time it yourself:
+`stet build test/recovery.stet -o tmp/recovery && tmp/recovery 4`.
+
 A `Specimen` takes about 700 bytes at this size, so keep many specimens as records instead.
 
 ## What's proved
-The claims rest on three plain statements of the format, which share no code with the package:
-meaning.stet says what some bytes mean, encoding.stet says which bytes a specimen is written as, and
-sealing.stet says what a checked catalogue adds.
+The claims rest on four plain statements of the format, which share no code with the package:
+meaning.stet says what some bytes mean, encoding.stet says which bytes a specimen is written as,
+sealing.stet says what a checked catalogue adds, and salvaging.stet says what salvage finds in one.
 
 **Writing and reading back.** These hold for any attributes and any size. proved.stet states most of
 them by making the real calls.
@@ -185,6 +271,21 @@ them by making the real calls.
   CRC-32. That a wrong one does so about once in four billion is the usual estimate for a 32-bit CRC,
   and isn't proved.
 
+**Salvage and repair.** These hold for any bytes.
+- Salvage always ends, and never fails, panics or allocates.
+- Its records and stretches come in order and account for every byte, and no byte is in both. A
+  stretch is never empty, and two never touch.
+- Each record is one that `CheckedRecords` accepts at its start. None is given twice, or lies wholly
+  inside another that's given.
+- A whole write is given, whatever is on either side of it. The only exceptions are a write that
+  lies wholly inside a given record's, and one inside which one given record ends and the next
+  begins, as in the forgery above.
+- `CheckedRecords` goes through a repaired catalogue with no refusal, and gives exactly the records
+  that salvage gives. `repair` leaves what's already in the output, always ends, and can't panic.
+- `was_needed` is true exactly when `CheckedRecords` would refuse something. If it wouldn't, the
+  catalogue comes out byte for byte.
+- `repair` fails exactly when there are bytes but no whole write, and the output is then as it was.
+
 The proofs assume the claims of Stet's own library, and don't cover running out of memory. Some
 indexes are still checked as the code runs, but it's proved that none of those checks can fail. So a
 program that says `must not panic` can make every call, as test/strict_caller.sh shows.
@@ -195,12 +296,16 @@ program that says `must not panic` can make every call, as test/strict_caller.sh
   and its seal, and attributes.tests fixes the order of the attributes.
 - That a checked catalogue refuses a cut with more after it, zeros and other stray bytes, and an
   unchecked catalogue. Each of those could pass by chance, so tests/checked.tests tries them.
+- That salvage gives no record that you didn't write, since one could pass by chance.
+  tests/salvage.tests compares it with a salvage that's told what was written.
+- The numbers in a `Repair`'s `kept` and `losses`.
 - That opening a record and reading one attribute doesn't go through the other values.
   test/long_neighbour.stet checks that by the time that it takes.
 - That a specimen which is changed over and over stays in bounded memory.
-- That a caller can't be left with either reader or a `texts()` that a loop didn't advance.
+- That a caller can't be left with a reader, a `Salvage` or a `texts()` that a loop didn't advance.
   test/stale_iterator.sh checks that the compiler refuses such programs.
-- Which kind of `Damaged` or `Refused` a refusal gives, and which attribute a `NotUtf8` names.
+- Which kind of `Damaged` or `Refused` a refusal or a stretch gives, and which attribute a `NotUtf8`
+  names.
 
 The tests also compare the writer and the reader with a slow version of the format in plain.tests,
 and run the built code on a million specimens. The times above are measured, and no test holds the

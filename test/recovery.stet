@@ -6,7 +6,7 @@ import random
 const specimen_count = 1_000_000
 const junk_size = 100_000_000
 
-// Each job takes a second at most. One that went back over the bytes would take hours.
+// Each job takes under two seconds. One that went back over the bytes would take hours.
 const time_limit = 30s
 
 data WrongAnswer { job: Text }
