@@ -204,7 +204,7 @@ The time that it prints for queries is for ten of them.
 Asking each record for all 200 attributes takes four times as long as listing the ones that it has.
 Checking is quickest for a record with up to 16 attributes and under 64 KB of values.
 
-test/recovery.stet times salvage and repair, also on one core:
+timing/recovery.stet times salvage and repair, also on one core. `stet run` is far slower than this:
 
 | Catalogue | Salvage | Repair |
 |-|-|-|
@@ -219,7 +219,7 @@ test/recovery.stet times salvage and repair, also on one core:
 dozen bytes can start a write that claims all the rest, and only its CRC shows that it isn't whole.
 At that rate 100 MB would take over an hour, so limit the size or the time if you don't trust a
 catalogue's source. To time it yourself:
-`stet build test/recovery.stet -o tmp/recovery && tmp/recovery 4`.
+`stet build timing/recovery.stet -o tmp/recovery && tmp/recovery 4`.
 
 A `Specimen` takes about 700 bytes at this size, so keep many specimens as records instead.
 
