@@ -1,11 +1,7 @@
 # Notes
 
 ## Open questions about the spec
-- A record can be built to end with the start of a longer write, which goes on past a whole write
-  that comes straight after the record. The same bytes could be two sound writes, or a cut record
-  that the longer write made whole, and salvage can't give both. It takes the two sound writes, as
-  the checked reader does, since an undamaged catalogue has to come out byte for byte. README.md
-  counts this as forgery. Is that the right choice?
+None.
 
 ## Rules that must always hold
 1. Whatever I write reads back the same, and setting one attribute never changes another.
@@ -32,6 +28,10 @@
     records that salvage gave.
 13. Repair gives an undamaged catalogue back byte for byte, and never turns some bytes into an empty
     catalogue.
+14. A corrected sheet reads back as the specimen that I gave, once, and at the same place in the
+    catalogue's order.
+15. A refused correction leaves the catalogue byte for byte as it was. No position makes it panic.
+16. A correction changes no other sheet, and neither loses nor adds one. The damaged bytes stay.
 
 ## Other rules
 - Specimens with the same attributes encode to the same bytes, in whatever order they were set.
@@ -45,5 +45,10 @@
   write, and `altered` at the catalogue's end.
 - If a cut record was made whole by a write that's itself damaged, the record is given, and the
   stretch starts where it ends.
+- A correction is refused at a whole write that salvage doesn't give, such as one inside a record's
+  values. Replacing it would damage that record.
+- If the old write shares its last bytes with the next sheet's write, that sheet keeps them.
+- A correction is refused if its write would change what salvage finds around it, by spoiling a cut
+  record that the old write made whole, or by making damaged bytes whole.
 - Numbers are whole, and a measurement has its unit in its name, as in `latitude_microdegrees`.
 - A number's range isn't checked against its meaning, so a `collection_month` of 13 is stored as given.
