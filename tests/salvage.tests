@@ -1,29 +1,10 @@
 // What a caller can get back from a damaged checked catalogue.
 
 import herbarium { CheckedRecords, Records, Refused, Salvage, Specimen }
+import ./given { at, salvage_all, salvage_knowing }
 import ./samples {
   Write, below_sea, cakile, catalogue_of, cut, far_below_sea, from_abisko, linnaea, much_damaged,
   poa, unchecked_catalogue_of, with_false_overlap, write_holding, zeros,
-}
-
-// A record's start and its own bytes, or a stretch's start, size and refusal.
-type Given = record(Int, List<u8>) | stretch(Int, Int, Refused)
-
-fn at(start: Int, specimen: Specimen) -> Given { :record(start, specimen.encode()) }
-
-fn salvage_all(catalogue: [u8]) -> List<Given> {
-  var given = List<Given>()
-  for salvaged in Salvage(catalogue) {
-    match salvaged {
-      :record(start, record) => given.push(:record(start, copy record.bytes))
-      :stretch(stretch) => {
-        expect catalogue[stretch.start..].starts_with(stretch.bytes)
-        given.push(:stretch(stretch.start, stretch.bytes.size, stretch.refusal))
-      }
-    }
-  }
-
-  given
 }
 
 test "an undamaged catalogue gives each record with its start, and no stretch" {
@@ -125,30 +106,6 @@ test "a whole write straight after a record comes before one that starts inside 
   bytes = with_false_overlap()
   expect CheckedRecords(bytes[35..]).count() == 1
   expect salvage_all(bytes) == [:record(0, copy bytes[8..70]), at(70, poa())]
-}
-
-// A salvage that's told what was written needs to know nothing of the format. It gives a specimen
-// wherever all of its write is found. That's right as long as no specimen holds a write.
-fn salvage_knowing(written: [Specimen], catalogue: [u8]) -> List<Given> {
-  writes = written.map(specimen => catalogue_of([specimen]))
-  var given = List<Given>(), covered = 0
-  for start in 0..catalogue.size {
-    index = writes.find_where(write => catalogue[start..].starts_with(write)) else continue
-    if covered < start { given.push(stretch_of(catalogue, covered, start)) }
-    given.push(at(start, written[index]))
-    covered = start + writes[index].size
-  }
-
-  if covered < catalogue.size { given.push(stretch_of(catalogue, covered, catalogue.size)) }
-  given
-}
-
-fn stretch_of(catalogue: [u8], start: Int, end: Int) -> Given {
-  _ = CheckedRecords(catalogue[start..]).first() catch refusal {
-    return :stretch(start, end - start, refusal)
-  }
-
-  panic("the checked reader accepts a record that wasn't written")
 }
 
 test "whatever befell the writes, just the whole ones are given" (writes: List<Write>) {
