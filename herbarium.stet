@@ -5,6 +5,7 @@ pub module
 import ./attributes
 import ./catalogue
 import ./checked
+import ./corrections
 import ./record
 import ./repairs
 import ./salvage
@@ -27,9 +28,18 @@ pub type Stretch = salvage.Stretch
 pub type Repair = repairs.Repair
 pub type Loss = repairs.Loss
 pub type NothingToKeep = repairs.NothingToKeep
+pub type NotCorrected = corrections.NotCorrected
 
 // Appends the write of each record that `Salvage` gives, unchanged and in order. If the catalogue
 // has bytes but no whole write, it fails and leaves the output as it was.
 pub fn repair(catalogue: [u8], edit output: List<u8>) -> Repair fails NothingToKeep {
   repairs.repair(catalogue, edit output)
+}
+
+// Puts the specimen's checked write in place of the one that began at `position`, as
+// `CheckedRecords` or `Salvage` gave it, and returns where the new write ends. What follows moves
+// to suit. If it fails, the catalogue is as it was.
+pub fn correct(edit catalogue: List<u8>, position: Int, specimen: Specimen) -> Size
+    fails NotCorrected {
+  corrections.correct(edit catalogue, position, specimen)
 }

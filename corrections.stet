@@ -1,0 +1,69 @@
+// Replaces one record in a checked catalogue, and leaves every other sheet and all damage as it is.
+
+must not panic
+
+import ./record { Record }
+import ./salvage { Salvage }
+import ./specimen { Specimen }
+
+// Why a correction was refused.
+pub type NotCorrected = outside | no_record | entangled
+
+NotCorrected is Shown {
+  fn text(self) -> Text {
+    match self {
+      :outside => "nothing was corrected: that position is outside the catalogue"
+      :no_record => "nothing was corrected: no sheet's whole checked write begins at that position"
+      :entangled =>
+        "nothing was corrected: the new write would change how the damage around it is read, so "
+          + "repair the catalogue first"
+    }
+  }
+}
+
+internal fn correct(edit catalogue: List<u8>, position: Int, specimen: Specimen) -> Size
+    fails NotCorrected {
+  if not (0 <= position < catalogue.size) { fail :outside }
+  old_end = find_end(catalogue, position) else fail :no_record
+  var write = List<u8>()
+  specimen.write_checked(edit write)
+
+  // The new write's bytes could complete a damaged write, or spoil one that the old bytes
+  // completed.
+  corrected = catalogue[..position] + write + catalogue[old_end..]
+  if not keeps_the_others(catalogue, corrected, position) { fail :entangled }
+  catalogue = corrected
+  position + write.size
+}
+
+// Returns where the write at this position ends, if salvage gives it. That takes a walk from the
+// start, since a record's values can spell a whole write, and replacing that would damage it.
+fn find_end(catalogue: [u8], position: Size) -> Size? {
+  var salvage = Salvage(catalogue)
+  loop {
+    (start, _) = try next_record(edit salvage)
+    if start > position { return none }
+    if start == position { return salvage.covered }
+  }
+}
+
+// Whether salvage gives the same records from both, apart from the one at `position`, and the later
+// ones have moved only by the change in size.
+fn keeps_the_others(catalogue: [u8], corrected: [u8], position: Size) -> Bool {
+  growth = corrected.size - catalogue.size
+  var before = Salvage(catalogue), after = Salvage(corrected)
+  loop {
+    (start, record) = next_record(edit before) else return next_record(edit after) is none
+    (new_start, new_record) = next_record(edit after) else return false
+    if new_start != (if start > position { start + growth } else { start }) { return false }
+    if start != position and new_record.bytes != record.bytes { return false }
+  }
+}
+
+// Passes over any stretch, and returns the next record with the position where its write began.
+inline fn next_record(edit salvage: Salvage) -> (Size, Record)? {
+  loop {
+    salvaged = try salvage.next()
+    if salvaged is :record(start, record) { return (start, record) }
+  }
+}

@@ -1,0 +1,134 @@
+// What a caller gets from correcting one sheet of a checked catalogue.
+
+import herbarium { CheckedRecords, NotCorrected, Record, Specimen, correct }
+import ./given { at, salvage_all }
+import ./samples {
+  cakile, catalogue_of, cut, from_abisko, linnaea, much_damaged, poa, unchecked_catalogue_of,
+  with_false_overlap, write_holding, zeros,
+}
+
+fn three_sheets() -> List<u8> { catalogue_of([cakile(), linnaea(), poa()]) }
+
+fn linnaea_at(elevation: Int) -> Specimen {
+  var specimen = linnaea()
+  specimen.set_number(:elevation_m, elevation)
+  specimen
+}
+
+fn expect_refused(catalogue: [u8], position: Int, specimen: Specimen, why: NotCorrected) {
+  var bytes = copy catalogue
+  expect correct(edit bytes, position, specimen) fails refusal and refusal == why
+  expect bytes == catalogue
+}
+
+test "a correction of the same size reads back, and can be undone exactly" {
+  var bytes = three_sheets()
+  expect correct(edit bytes, 53, linnaea_at(650)) == 123
+  expect bytes.size == 167
+  expect CheckedRecords(bytes).map(record => copy record.bytes)
+    == [cakile().encode(), linnaea_at(650).encode(), poa().encode()]
+  expect correct(edit bytes, 53, linnaea()) == 123
+  expect bytes == three_sheets()
+}
+
+test "a longer or shorter specimen replaces the whole record, and what follows moves" {
+  var bytes = three_sheets()
+  expect correct(edit bytes, 53, from_abisko()) == 138
+  expect bytes.size == 182 and bytes == catalogue_of([cakile(), from_abisko(), poa()])
+  expect CheckedRecords(bytes).get(1) is some(record) and record.text(:collector) is none
+  expect correct(edit bytes, 53, Specimen.new()) == 87
+  expect bytes.size == 131 and bytes == catalogue_of([cakile(), Specimen.new(), poa()])
+}
+
+test "the next sheet begins where a correction ends" {
+  var bytes = three_sheets()
+  expect correct(edit bytes, 0, poa()) == 44
+  expect correct(edit bytes, 44, cakile()) == 97
+  expect correct(edit bytes, 97, linnaea()) == 167
+  expect bytes == catalogue_of([poa(), cakile(), linnaea()])
+}
+
+test "of several equal sheets, just the one at the position is corrected" {
+  var bytes = catalogue_of([poa(), poa(), poa()])
+  expect correct(edit bytes, 44, cakile()) == 97
+  expect bytes == catalogue_of([poa(), cakile(), poa()])
+}
+
+test "a correction is refused wherever no whole write begins" {
+  for position in 0..167 {
+    if position is not (0 | 53 | 123) {
+      expect_refused(three_sheets(), position, poa(), :no_record)
+    }
+  }
+
+  unchecked = unchecked_catalogue_of([cakile(), linnaea(), poa()])
+  expect unchecked.size == 143
+  expect_refused(unchecked, each(0, 45), poa(), :no_record)
+}
+
+test "a correction is refused outside the catalogue" {
+  position = each(167, 168, 1_000_000, Int.max_value(), -1, Int.min_value())
+  expect_refused(three_sheets(), position, poa(), :outside)
+  expect_refused([], 0, poa(), :outside)
+}
+
+test "a refusal is in plain words" {
+  expect NotCorrected.all.map(refusal => "{refusal}") == [
+    "nothing was corrected: that position is outside the catalogue",
+    "nothing was corrected: no sheet's whole checked write begins at that position",
+    "nothing was corrected: the new write would change how the damage around it is read, so repair the catalogue first",
+  ]
+}
+
+test "a sheet is corrected before or beyond damage, and the damaged bytes stay" {
+  damage = cut(catalogue_of([linnaea()]), 1)
+  var bytes = catalogue_of([cakile()]) + damage + catalogue_of([poa()])
+  expect_refused(bytes, 53, from_abisko(), :no_record)
+  expect correct(edit bytes, 122, from_abisko()) == 207
+  expect correct(edit bytes, 0, Specimen.new()) == 34
+  expect salvage_all(bytes)
+    == [at(0, Specimen.new()), :stretch(34, 69, :altered), at(103, from_abisko())]
+  expect bytes[34..103] == damage
+}
+
+test "a sheet is corrected with damage at both ends of the catalogue" {
+  var bytes = much_damaged()
+  expect correct(edit bytes, 4284, linnaea()) == 4354
+  expect bytes == much_damaged()[..4284] + catalogue_of([linnaea()]) + much_damaged()[4328..]
+}
+
+test "a write inside a whole record isn't a sheet, but one inside a stretch is" {
+  var bytes = write_holding(catalogue_of([poa()])) + catalogue_of([cakile()])
+  expect_refused(bytes, 35, linnaea(), :no_record)
+
+  bytes[0] = 0
+  expect correct(edit bytes, 35, linnaea()) == 105
+  expect salvage_all(bytes) == [:stretch(0, 35, :unmarked), at(35, linnaea()), at(105, cakile())]
+}
+
+test "a forged overlap is corrected as the checked reader sees it" {
+  var bytes = with_false_overlap()
+  expect_refused(bytes, 35, cakile(), :no_record)
+  expect correct(edit bytes, 70, cakile()) == 123
+  expect bytes == with_false_overlap()[..70] + catalogue_of([cakile()])
+  expect correct(edit bytes, 70, poa()) == 114
+  expect correct(edit bytes, 0, cakile()) == 53
+  expect bytes == catalogue_of([cakile(), poa()])
+}
+
+test "a correction is refused if a cut record would take in its write" {
+  gap = each(0, 44)
+  holder = write_holding(zeros(gap) + catalogue_of([linnaea()]))
+  bytes = cut(holder, 70) + catalogue_of([poa()])
+  expect_refused(bytes, 35 + gap, linnaea(), :entangled)
+}
+
+test "a correction is refused if its write would make a damaged one whole" {
+  // This elevation is stored as the first three bytes of a write of 44.
+  before = cut(catalogue_of([linnaea_at(0x24fdfe)]), 3) + catalogue_of([cakile()])
+  expect_refused(before, 68, poa(), :entangled)
+
+  // And this one ends with the byte that the next write has lost.
+  after = catalogue_of([cakile()]) + catalogue_of([poa()])[1..]
+  expect_refused(after, 0, linnaea_at(-300), :entangled)
+}
