@@ -36,15 +36,20 @@ internal fn correct(edit catalogue: List<u8>, position: Int, specimen: Specimen)
   position + write.size
 }
 
-// Returns where the write at this position ends, if salvage gives it. That takes a walk from the
-// start, since a record's values can spell a whole write, and replacing that would damage it.
+// Returns where the bytes to replace end, if salvage gives a record at this position. That takes a
+// walk from the start, since a record's values can spell a whole write, which isn't a sheet.
 fn find_end(catalogue: [u8], position: Size) -> Size? {
   var salvage = Salvage(catalogue)
   loop {
     (start, _) = try next_record(edit salvage)
     if start > position { return none }
-    if start == position { return salvage.covered }
+    if start == position { break }
   }
+
+  // If the next write's first bytes made this one whole, they have to stay for that write.
+  end = salvage.covered
+  next_start = if next_record(edit salvage) is some((start, _)) { start } else { catalogue.size }
+  min(end, next_start)
 }
 
 // Whether salvage gives the same records from both, apart from the one at `position`, and the later

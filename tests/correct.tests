@@ -1,10 +1,10 @@
 // What a caller gets from correcting one sheet of a checked catalogue.
 
 import herbarium { CheckedRecords, NotCorrected, Record, Specimen, correct }
-import ./given { at, salvage_all }
+import ./given { Given, at, salvage_all, salvage_knowing }
 import ./samples {
-  cakile, catalogue_of, cut, from_abisko, linnaea, much_damaged, poa, unchecked_catalogue_of,
-  with_false_overlap, write_holding, zeros,
+  Write, below_sea, cakile, catalogue_of, cut, far_below_sea, from_abisko, linnaea, much_damaged,
+  poa, unchecked_catalogue_of, with_false_overlap, write_holding, zeros,
 }
 
 fn three_sheets() -> List<u8> { catalogue_of([cakile(), linnaea(), poa()]) }
@@ -131,4 +131,86 @@ test "a correction is refused if its write would make a damaged one whole" {
   // And this one ends with the byte that the next write has lost.
   after = catalogue_of([cakile()]) + catalogue_of([poa()])[1..]
   expect_refused(after, 0, linnaea_at(-300), :entangled)
+}
+
+test "a cut record that the next write made whole is corrected, and that write keeps its bytes" {
+  (specimen, lost) = each((below_sea(), 1), (far_below_sea(), 2))
+  var bytes = cut(catalogue_of([cakile(), specimen]), lost) + catalogue_of([poa()])
+  replacement = each(specimen, from_abisko(), Specimen.new())
+  expect correct(edit bytes, 53, replacement) == catalogue_of([cakile(), replacement]).size
+  expect bytes == catalogue_of([cakile(), replacement, poa()])
+}
+
+test "a write that made a cut record whole is corrected, and that record stays whole" {
+  (specimen, lost) = each((below_sea(), 1), (far_below_sea(), 2))
+  var bytes = cut(catalogue_of([cakile(), specimen]), lost) + catalogue_of([poa()])
+  expect correct(edit bytes, 123 - lost, from_abisko()) == 208 - lost
+  expect salvage_all(bytes) == [at(0, cakile()), at(53, specimen), at(123 - lost, from_abisko())]
+}
+
+test "a correction is refused if it would spoil a cut record that the old write made whole" {
+  var bytes = cut(catalogue_of([linnaea_at(0x24fdfe)]), 3) + catalogue_of([poa()])
+  expect_refused(bytes, 68, cakile(), :entangled)
+
+  // A write of the same size begins with the same three bytes.
+  var renamed = Specimen.new()
+  renamed.set_text(:scientific_name, "Poa media")
+  expect correct(edit bytes, 68, renamed) == 112
+  expect salvage_all(bytes) == [at(0, linnaea_at(0x24fdfe)), at(68, renamed)]
+}
+
+fn sheets_among(given: [Given]) -> List<(Int, List<u8>)> {
+  given.filter_map(piece => if piece is :record(start, record) { (start, record) } else { none })
+}
+
+// Corrects each sheet in turn, and judges the answer by a salvage that's told what was written. A
+// correction has to succeed unless its write, in the old one's place, would lose or add a sheet.
+fn expect_each_corrected(written: [Specimen], catalogue: [u8], specimen: Specimen) {
+  sheets = sheets_among(salvage_knowing(written, catalogue))
+  write = catalogue_of([specimen])
+  for index, (start, record) in sheets {
+    next_start = if sheets.get(index + 1) is some(next) { next.0 } else { catalogue.size }
+    rest = catalogue[min(start + 8 + record.size, next_start)..]
+    expected = catalogue[..start] + write + rest
+    var records = sheets.map(sheet => sheet.1)
+    records[index] = specimen.encode()
+
+    found = sheets_among(salvage_knowing(written + [specimen], expected))
+    if found.map(sheet => sheet.1) == records {
+      var bytes = copy catalogue
+      expect correct(edit bytes, start, specimen) == start + write.size
+      expect bytes == expected
+    } else {
+      expect_refused(catalogue, start, specimen, :entangled)
+    }
+  }
+}
+
+// Each sheet's correction is judged by a slow salvage of them all, so the list is kept short.
+type Writes = List<Write> where it.size <= 24
+
+test "whatever befell the writes, a correction changes just its own sheet" (
+  writes: Writes,
+  replacement: Write,
+) {
+  bytes = writes.flat_map(write => write.stored())
+  expect_each_corrected(writes.map(write => write.specimen()), bytes, replacement.specimen())
+}
+
+// Generated writes seldom make each other whole, so this tries all the ways that three can.
+test "among any three writes that may complete each other, a correction changes just its sheet" {
+  specimens = [poa(), below_sea(), linnaea_at(0x24fdfe)]
+  pieces = specimens.flat_map(specimen => {
+    write = catalogue_of([specimen])
+    [copy write[1..], cut(write, 3), cut(write, 1), write]
+  })
+
+  first = pieces[each(0..pieces.size)]
+  for second in pieces {
+    for third in pieces {
+      for specimen in specimens {
+        expect_each_corrected(specimens, first + second + third, specimen)
+      }
+    }
+  }
 }
