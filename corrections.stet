@@ -21,27 +21,39 @@ NotCorrected is Shown {
   }
 }
 
+// `end` is where the bytes to replace end. `is_clear` says that there's no damage anywhere before
+// them or straight after, so that no other write can be affected by what they hold.
+data Place { end: Size, is_clear: Bool }
+
 internal fn correct(edit catalogue: List<u8>, position: Int, specimen: Specimen) -> Size
     fails NotCorrected {
   if not (0 <= position < catalogue.size) { fail :outside }
-  old_end = find_end(catalogue, position) else fail :no_record
+  place = find_place(catalogue, position) else fail :no_record
   var write = List<u8>()
   specimen.write_checked(edit write)
+  new_end = position + write.size
 
-  // The new write's bytes could complete a damaged write, or spoil one that the old bytes
-  // completed.
-  corrected = catalogue[..position] + write + catalogue[old_end..]
-  if not keeps_the_others(catalogue, corrected, position) { fail :entangled }
-  catalogue = corrected
-  position + write.size
+  if place.is_clear {
+    catalogue.replace_range(position, place.end, write)
+  } else {
+    // The new write's bytes could complete a damaged write, or spoil one that the old bytes
+    // completed. So it's tried on a copy first.
+    corrected = catalogue[..position] + write + catalogue[place.end..]
+    if not keeps_the_others(catalogue, corrected, position) { fail :entangled }
+    catalogue = corrected
+  }
+
+  new_end
 }
 
-// Returns where the bytes to replace end, if salvage gives a record at this position. That takes a
-// walk from the start, since a record's values can spell a whole write, which isn't a sheet.
-fn find_end(catalogue: [u8], position: Size) -> Size? {
-  var salvage = Salvage(catalogue)
+// Returns none unless salvage gives a record at this position. That takes a walk from the start,
+// since a record's values can spell a whole write, which isn't a sheet.
+fn find_place(catalogue: [u8], position: Size) -> Place? {
+  var salvage = Salvage(catalogue), is_clear = true
   loop {
+    covered = salvage.covered
     (start, _) = try next_record(edit salvage)
+    if start != covered { is_clear = false }
     if start > position { return none }
     if start == position { break }
   }
@@ -49,7 +61,7 @@ fn find_end(catalogue: [u8], position: Size) -> Size? {
   // If the next write's first bytes made this one whole, they have to stay for that write.
   end = salvage.covered
   next_start = if next_record(edit salvage) is some((start, _)) { start } else { catalogue.size }
-  min(end, next_start)
+  Place { end: min(end, next_start), is_clear: is_clear and next_start == end }
 }
 
 // Whether salvage gives the same records from both, apart from the one at `position`, and the later
