@@ -2,8 +2,12 @@
 
 must not panic
 
+import ./correcting
+import ./encoding
 import ./record { Record }
 import ./salvage { Salvage }
+import ./salvaging
+import ./sealing
 import ./specimen { Specimen }
 
 // Why a correction was refused.
@@ -27,18 +31,30 @@ data Place { end: Size, is_clear: Bool }
 
 internal fn correct(edit catalogue: List<u8>, position: Int, specimen: Specimen) -> Size
     fails NotCorrected {
+  spec record = encoding.record(specimen.contents)
+
+  claim succeeds == correcting.is_possible(old catalogue, position, record)
+  claim catalogue
+    == if succeeds { correcting.spliced(old catalogue, position, record) } else { old catalogue }
+  claim if succeeds { result == position + sealing.sealed(record).size }
+  claim terminates
+
   if not (0 <= position < catalogue.size) { fail :outside }
   place = find_place(catalogue, position) else fail :no_record
   var write = List<u8>()
   specimen.write_checked(edit write)
   new_end = position + write.size
+  proof encoding.reads_back(specimen.contents)
 
   if place.is_clear {
+    proof correcting.clear_is_possible(catalogue, position, record)
     catalogue.replace_range(position, place.end, write)
   } else {
     // The new write's bytes could complete a damaged write, or spoil one that the old bytes
     // completed. So it's tried on a copy first.
     corrected = catalogue[..position] + write + catalogue[place.end..]
+    proof sealing.is_found(record, catalogue[place.end..])
+    prove corrected[position..] == sealing.sealed(record) + catalogue[place.end..]
     if not keeps_the_others(catalogue, corrected, position) { fail :entangled }
     catalogue = corrected
   }
@@ -49,13 +65,30 @@ internal fn correct(edit catalogue: List<u8>, position: Int, specimen: Specimen)
 // Returns none unless salvage gives a record at this position. That takes a walk from the start,
 // since a record's values can spell a whole write, which isn't a sheet.
 fn find_place(catalogue: [u8], position: Size) -> Place? {
+  spec has_sheet = correcting.has_sheet_at(correcting.sheets(catalogue), position)
+
+  claim (result is not none) == has_sheet
+  claim if result is some(place) {
+    position <= place.end <= catalogue.size
+      and place.end == correcting.own_end(catalogue, position)
+      and (not place.is_clear or correcting.is_clear(catalogue, position))
+  }
+
   var salvage = Salvage(catalogue), is_clear = true
   loop {
+    invariant salvage.bytes == catalogue
+    invariant has_sheet == correcting.has_sheet_at(sheets_left(salvage), position)
+    invariant not is_clear or correcting.is_sound_between(catalogue, 0, salvage.covered)
+    decreases catalogue.size - salvage.covered
+
     covered = salvage.covered
     (start, _) = try next_record(edit salvage)
     if start != covered { is_clear = false }
     if start > position { return none }
     if start == position { break }
+    prove if is_clear { correcting.is_sound_between(catalogue, 0, salvage.covered) } by {
+      correcting.sound_run_grows(catalogue, 0, start)
+    }
   }
 
   // If the next write's first bytes made this one whole, they have to stay for that write.
@@ -67,9 +100,24 @@ fn find_place(catalogue: [u8], position: Size) -> Place? {
 // Whether salvage gives the same records from both, apart from the one at `position`, and the later
 // ones have moved only by the change in size.
 fn keeps_the_others(catalogue: [u8], corrected: [u8], position: Size) -> Bool {
+  spec new = salvaging.record_at(corrected, position)
+  spec are_kept = correcting.sheets(corrected) == correcting.corrected(
+    correcting.sheets(catalogue),
+    position,
+    new,
+    corrected.size - catalogue.size,
+  )
+
+  claim result == are_kept
+
   growth = corrected.size - catalogue.size
   var before = Salvage(catalogue), after = Salvage(corrected)
   loop {
+    invariant before.bytes == catalogue and after.bytes == corrected
+    invariant are_kept
+      == (sheets_left(after) == correcting.corrected(sheets_left(before), position, new, growth))
+    decreases catalogue.size - before.covered
+
     (start, record) = next_record(edit before) else return next_record(edit after) is none
     (new_start, new_record) = next_record(edit after) else return false
     if new_start != (if start > position { start + growth } else { start }) { return false }
@@ -79,8 +127,33 @@ fn keeps_the_others(catalogue: [u8], corrected: [u8], position: Size) -> Bool {
 
 // Passes over any stretch, and returns the next record with the position where its write began.
 inline fn next_record(edit salvage: Salvage) -> (Size, Record)? {
+  spec bytes = old salvage.bytes
+  spec left = sheets_left(old salvage)
+  spec next = salvaging.next_write(bytes, old salvage.last_start, old salvage.covered)
+
+  claim salvage.bytes == bytes
+  claim if result is some((at, found)) {
+    left == [correcting.Sheet { start: at, record: found.bytes }] + sheets_left(salvage)
+      and at == next
+      and salvaging.is_whole(bytes, at)
+      and found.bytes == salvaging.record_at(bytes, at)
+      and salvage.last_start == at
+      and old salvage.covered < salvage.covered == salvaging.end_of(bytes, at)
+  } else {
+    left.size == 0 and next == bytes.size
+  }
+
   loop {
+    invariant salvage.bytes == bytes and sheets_left(salvage) == left
+    invariant salvage.covered >= old salvage.covered
+    invariant salvaging.next_write(bytes, salvage.last_start, salvage.covered) == next
+    decreases bytes.size - salvage.covered
+
     salvaged = try salvage.next()
     if salvaged is :record(start, record) { return (start, record) }
   }
+}
+
+spec fn sheets_left(salvage: Salvage) -> [correcting.Sheet] {
+  correcting.sheets_left(salvage.bytes, salvage.last_start, salvage.covered)
 }

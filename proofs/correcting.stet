@@ -1,0 +1,114 @@
+// The lemmas behind correcting.stet's `clear_is_possible`.
+
+part of correcting
+
+// The sound writes before the position are untouched, so salvage comes to the new one as it did to
+// the old.
+proof fn corrects_from(bytes: [u8], last_start: Int, from: Int, position: Int, record: [u8]) {
+  require is_sound_between(bytes, from, position), is_whole(bytes, position), 0 <= from
+  require end_of(bytes, position) == bytes.size or is_whole(bytes, end_of(bytes, position))
+  require meaning.is_record(record)
+
+  decreases position - from
+
+  spec after = spliced(bytes, position, record)
+  spec left = sheets_left(bytes, last_start, from)
+
+  claim has_sheet_at(left, position)
+  claim sheets_left(after, last_start, from)
+    == corrected(left, position, record, after.size - bytes.size)
+
+  spec end = end_of(bytes, from)
+  spec growth = after.size - bytes.size
+  prove own_end(bytes, position) == end_of(bytes, position)
+  if from == position {
+    sealing.is_found(record, bytes[end..])
+    prove after[position..] == sealing.sealed(record) + bytes[end..]
+    prove after[end + growth..] == bytes[end..]
+    if end < bytes.size {
+      prove is_whole(after, end + growth)
+      prove sheets_left(bytes, position, end) == sheets_left(bytes, end, end)
+      prove sheets_left(after, position, end + growth)
+        == sheets_left(after, end + growth, end + growth)
+      later_ones_move(bytes, after, position, record, end, end)
+    }
+  } else {
+    salvaging.whole_is_sealed(bytes, from)
+    prove after[from..] == bytes[from..end] + after[end..]
+    sealing.is_found(record_at(bytes, from), after[end..])
+    corrects_from(bytes, from, end, position, record)
+  }
+}
+
+// Salvage never looks back, so it finds the same in two catalogues that end with the same bytes.
+proof fn later_ones_move(
+  bytes: [u8],
+  after: [u8],
+  position: Int,
+  record: [u8],
+  last_start: Int,
+  covered: Int,
+) {
+  require 0 <= position < last_start <= covered <= bytes.size, ends_alike(bytes, after, last_start)
+
+  decreases bytes.size - covered
+
+  spec growth = after.size - bytes.size
+
+  claim sheets_left(after, last_start + growth, covered + growth)
+    == corrected(sheets_left(bytes, last_start, covered), position, record, growth)
+
+  if covered == bytes.size { return }
+  spec next = next_write(bytes, last_start, covered)
+  write_moves(bytes, after, last_start, covered)
+  search_moves(bytes, after, last_start, covered)
+  write_moves(bytes, after, last_start, next)
+  if next > covered {
+    later_ones_move(bytes, after, position, record, last_start, next)
+  } else {
+    later_ones_move(bytes, after, position, record, next, end_of(bytes, next))
+  }
+}
+
+proof fn search_moves(bytes: [u8], after: [u8], from: Int, covered: Int) {
+  require ends_alike(bytes, after, from)
+
+  decreases bytes.size - from
+
+  spec growth = after.size - bytes.size
+
+  claim first_reaching(after, from + growth, covered + growth)
+    == first_reaching(bytes, from, covered) + growth
+
+  if from == bytes.size { return }
+  write_moves(bytes, after, from, from)
+  write_moves(bytes, after, from, from + 1)
+  search_moves(bytes, after, from + 1, covered)
+}
+
+proof fn write_moves(bytes: [u8], after: [u8], from: Int, start: Int) {
+  require ends_alike(bytes, after, from), from <= start <= bytes.size
+
+  spec moved = start + after.size - bytes.size
+
+  claim ends_alike(bytes, after, start)
+  claim is_whole(after, moved) == is_whole(bytes, start)
+  claim record_at(after, moved) == record_at(bytes, start)
+}
+
+// Whether `after` ends with all the bytes from this position on.
+spec fn ends_alike(bytes: [u8], after: [u8], from: Int) -> Bool {
+  moved = from + after.size - bytes.size
+  0 <= from <= bytes.size and 0 <= moved and after[moved..] == bytes[from..]
+}
+
+// One more whole write extends a sound run.
+pub proof fn sound_run_grows(bytes: [u8], from: Int, to: Int) {
+  require is_sound_between(bytes, from, to), is_whole(bytes, to)
+
+  decreases to - from
+
+  claim is_sound_between(bytes, from, end_of(bytes, to))
+
+  if from < to { sound_run_grows(bytes, end_of(bytes, from), to) }
+}
