@@ -3,8 +3,10 @@ import crc
 import ./attributes { NumberAttribute, TextAttribute }
 import ./catalogue { Records }
 import ./checked { CheckedRecords, Refused }
+import ./correcting
+import ./corrections { NotCorrected }
 import ./encoding
-import ./herbarium { repair }
+import ./herbarium { correct, repair }
 import ./meaning
 import ./record { Damaged, NotUtf8, Record }
 import ./salvage { Salvage }
@@ -394,4 +396,118 @@ fn is_read_to_its_end(catalogue: [u8]) -> Bool {
     next = records.next() catch _ { return false }
     if next is none { return true }
   }
+}
+
+// Whatever the bytes and the position, a refused correction changes nothing. After any other,
+// salvage gives the records that it gave before, in the same order, but for exactly one. That's the
+// one whose write began at the position, and it's now the specimen's.
+pub fn correction_changes_one_sheet(catalogue: [u8], position: Int, specimen: Specimen) -> Bool {
+  claim result
+  claim never panics
+  claim terminates
+
+  var bytes = copy catalogue
+  _ = correct(edit bytes, position, specimen) catch _ { return bytes == catalogue }
+  (starts, before) = salvage_all(catalogue)
+  (_, after) = salvage_all(bytes)
+  index = starts.find(position) else return false
+  proof correcting.starts_rise(catalogue, 0, 0)
+  var expected = copy before
+  expected[index] = specimen.encode()
+  after == expected
+}
+
+// Returns the records that salvage gives, and where their writes began.
+fn salvage_all(catalogue: [u8]) -> (List<Int>, List<List<u8>>) {
+  spec sheets = correcting.sheets(catalogue)
+
+  claim result.0 == sheets.map(sheet => sheet.start)
+  claim result.1 == sheets.map(sheet => sheet.record)
+
+  var salvage = Salvage(catalogue), starts = List<Int>(), records = List<List<u8>>()
+  spec var seen: [correcting.Sheet] = []
+  loop {
+    invariant salvage.bytes == catalogue
+    invariant seen + correcting.sheets_left(catalogue, salvage.last_start, salvage.covered)
+      == sheets
+    invariant starts == seen.map(sheet => sheet.start)
+    invariant records == seen.map(sheet => sheet.record)
+    decreases catalogue.size - salvage.covered
+
+    salvaged = salvage.next() else return (starts, records)
+    :record(start, record) = salvaged else continue
+    starts.push(start)
+    records.push(copy record.bytes)
+    spec seen = seen + [correcting.Sheet { start, record: record.bytes }]
+  }
+}
+
+// In an undamaged catalogue, any sheet can be corrected to any specimen. The bytes are then those
+// of writing that specimen from the start, and the call says where its write ends.
+pub fn correction_is_as_if_written(
+  earlier: [Entry],
+  wrong: Entry,
+  later: [Entry],
+  specimen: Specimen,
+) -> Bool fails NotCorrected {
+  claim succeeds and result
+  claim never panics
+  claim terminates
+
+  head = catalogue_of(earlier)
+  tail = catalogue_of(later)
+  var bytes = copy head, expected = copy head
+  wrong.write_checked(edit bytes)
+  bytes.extend(tail)
+  specimen.write_checked(edit expected)
+  expected_end = expected.size
+  expected.extend(tail)
+
+  spec rest = sealing.sealed(wrong.bytes()) + tail
+  proof writes_are_sound(earlier, 0, [], rest)
+  proof writes_are_sound(later, 0, head + sealing.sealed(wrong.bytes()), [])
+  proof entry_is_record(wrong)
+  proof sealing.is_found(wrong.bytes(), tail)
+  prove bytes[head.size..] == rest
+  proof encoding.reads_back(specimen.contents)
+  proof correcting.clear_is_possible(bytes, head.size, encoding.record(specimen.contents))
+  correct(edit bytes, head.size, specimen) == expected_end and bytes == expected
+}
+
+fn catalogue_of(entries: [Entry]) -> List<u8> {
+  claim result == sealed_from(entries, 0, [])
+
+  var bytes = List<u8>()
+  for at, entry in entries {
+    invariant bytes + sealed_from(entries, at, []) == sealed_from(entries, 0, [])
+
+    entry.write_checked(edit bytes)
+  }
+
+  bytes
+}
+
+// The checked reader gets through whole writes, whatever is on either side of them.
+proof fn writes_are_sound(entries: [Entry], at: Int, before: [u8], after: [u8]) {
+  require 0 <= at <= entries.size
+
+  decreases entries.size - at
+
+  spec writes = sealed_from(entries, at, [])
+
+  claim correcting.is_sound_between(before + writes + after, before.size, before.size + writes.size)
+
+  if at == entries.size { return }
+  spec record = entries[at].bytes()
+  spec rest = sealed_from(entries, at + 1, []) + after
+  entry_is_record(entries[at])
+  sealing.is_found(record, rest)
+  prove (before + writes + after)[before.size..] == sealing.sealed(record) + rest
+  writes_are_sound(entries, at + 1, before + sealing.sealed(record), after)
+}
+
+proof fn entry_is_record(entry: Entry) {
+  claim meaning.is_record(entry.bytes())
+
+  if entry is :specimen(specimen) { encoding.reads_back(specimen.contents) }
 }

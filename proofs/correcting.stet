@@ -1,4 +1,4 @@
-// The lemmas behind correcting.stet's `clear_is_possible`.
+// Lemmas about the definitions in correcting.stet.
 
 part of correcting
 
@@ -111,4 +111,29 @@ pub proof fn sound_run_grows(bytes: [u8], from: Int, to: Int) {
   claim is_sound_between(bytes, from, end_of(bytes, to))
 
   if from < to { sound_run_grows(bytes, end_of(bytes, from), to) }
+}
+
+// No two sheets begin at the same position.
+pub proof fn starts_rise(bytes: [u8], last_start: Int, covered: Int) {
+  require last_start <= covered
+
+  decreases bytes.size - covered
+
+  spec left = sheets_left(bytes, last_start, covered)
+
+  claim every j in 0..left.size {
+    every i in 0..j { left[i].start < left[j].start }
+  }
+
+  claim if end_of(bytes, last_start) <= covered {
+    every sheet in left { sheet.start > last_start }
+  }
+
+  if covered >= bytes.size { return }
+  spec next = next_write(bytes, last_start, covered)
+  if next > covered {
+    starts_rise(bytes, last_start, next)
+  } else {
+    starts_rise(bytes, next, end_of(bytes, next))
+  }
 }
