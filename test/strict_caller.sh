@@ -12,7 +12,7 @@ stet add "$package" local/herbarium
 cat > src/main.stet <<'END'
 must not panic
 
-import local/herbarium { CheckedRecords, Record, Records, Salvage, Specimen, repair }
+import local/herbarium { CheckedRecords, Record, Records, Salvage, Specimen, correct, repair }
 
 fn main() {
   name = Env.get("NAME") else ""
@@ -39,6 +39,7 @@ fn main() {
 
   var repaired = List<u8>()
   Console.print("{repair(checked, edit repaired).kept}")
+  Console.print("{correct(edit checked, name.to_int() else 0, specimen)}")
 
   specimen.remove_text(:collector)
   specimen.remove_number(:ploidy)
