@@ -1,6 +1,9 @@
 // Writes three specimens into a checked catalogue and lists them. Then it cuts the last write
-// short, appends more, and lists what it can. Last, it recovers the records beyond the damage.
-import herbarium { CheckedRecords, Record, Salvage, Specimen, repair }
+// short, appends more, and lists what it can. It recovers the records beyond the damage, and last,
+// it renames one sheet.
+import herbarium { CheckedRecords, Record, Salvage, Specimen, correct, repair }
+
+data NoSuchSheet { barcode: Text }
 
 fn small_catalogue() -> List<u8> {
   var catalogue = List<u8>(), specimen = Specimen.new()
@@ -82,6 +85,28 @@ fn recover(damaged: [u8]) -> List<u8> {
   repaired
 }
 
+// Returns where the sheet's write began, and a specimen with all of its attributes.
+fn find_sheet(catalogue: [u8], barcode: Str) -> (Size, Specimen)? {
+  for salvaged in Salvage(catalogue) {
+    :record(start, record) = salvaged else continue
+    if (record.text(:barcode) catch _ { none }) != barcode { continue }
+    var specimen = Specimen.new()
+    for (attribute, text) in record.texts() { specimen.set_text(attribute, text) }
+    for (attribute, number) in record.numbers() { specimen.set_number(attribute, number) }
+    return (start, specimen)
+  }
+
+  none
+}
+
+fn rename(edit catalogue: List<u8>, barcode: Str, name: Str) {
+  (position, found) = find_sheet(catalogue, barcode) else fail NoSuchSheet { barcode }
+  var specimen = found
+  specimen.set_text(:scientific_name, name)
+  end = correct(edit catalogue, position, specimen)
+  Console.print("{barcode} now takes bytes {position} to {end}")
+}
+
 fn main() {
   catalogue = small_catalogue()
   for record in CheckedRecords(catalogue) { Console.print(describe(record)) }
@@ -94,7 +119,12 @@ fn main() {
   var repaired = recover(damaged), again = Specimen.new()
 
   Console.print("With the lost sheet entered again:")
+  again.set_text(:barcode, "UPS1000")
   again.set_text(:scientific_name, "Poa annua")
   again.write_checked(edit repaired)
+  list_until_refused(repaired)
+
+  Console.print("With that sheet renamed:")
+  rename(edit repaired, "UPS1000", "Poa supina")
   list_until_refused(repaired)
 }

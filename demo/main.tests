@@ -1,6 +1,6 @@
 import system { FakeLog, FakeStdout }
 
-test "the demo tells blank and zero from not recorded, refuses a cut record, and recovers" {
+test "the demo tells blank and zero from not recorded, refuses a cut, recovers and corrects" {
   var stdout = FakeStdout.new()
   code = with Console = edit stdout, Log = FakeLog.new() { main() }
   expect code == 0
@@ -23,5 +23,13 @@ test "the demo tells blank and zero from not recorded, refuses a cut record, and
     "Cakile maritima",
     "Poa annua",
     "Poa annua",
+    "With that sheet renamed:",
+    "UPS1000 now takes bytes 290 to 343",
+    "Linnaea borealis",
+    "Cakile maritima",
+    "Linnaea borealis",
+    "Cakile maritima",
+    "Poa annua",
+    "Poa supina",
   ]
 }
