@@ -23,8 +23,8 @@ fn main() {
 }
 ```
 
-demo/main.stet writes and lists a small checked catalogue, then damages and recovers it. To try it:
-`stet build demo/main.stet -o tmp/demo && tmp/demo`.
+demo/main.stet writes and lists a small checked catalogue, damages and recovers it, and corrects a
+sheet. To try it: `stet build demo/main.stet -o tmp/demo && tmp/demo`.
 
 ## Calls
 attributes.stet lists the 120 text attributes and the 80 numbers. Asking for the wrong kind doesn't
@@ -39,6 +39,7 @@ compile. A number is any `Int`, and a text can have any size.
 | `for record in CheckedRecords(bytes)` | Goes through a checked catalogue, and fails with `Refused` at a record that isn't as it was written. |
 | `for salvaged in Salvage(bytes)` | Goes through a checked catalogue past any damage, and never fails. It gives `:record(start, record)` for each whole write, and `:stretch(stretch)` for the bytes between. Its `next()` gives one at a time. |
 | `repair(bytes, edit output)` | Appends each salvaged record's write to `output` and returns a `Repair`, or fails with `NothingToKeep`. |
+| `correct(edit bytes, position, specimen)` | Replaces the record whose write began at `position` in a checked catalogue, and returns where the new write ends, or fails with `NotCorrected`. |
 | `encode()`, `write(edit bytes)` | Return the specimen's record, or append it to an unchecked catalogue. |
 | `Record.read(bytes)` | Checks that the bytes are exactly one record and borrows them, or fails with `Damaged`. |
 | `Record.read_first(bytes)` | The same, but other bytes may follow. The record's own are in its `bytes`. |
@@ -85,6 +86,59 @@ Its limits are these:
 - Damage may pass by chance, about once in four billion at most.
 - Forgery isn't caught, since anyone can work out a checksum.
 - Nor is the loss of whole records, as when a catalogue is cut exactly between two.
+
+### Correcting one sheet
+`correct` puts a specimen's checked write in place of the one that began at a position. Take that
+position from `Salvage`, or from a `CheckedRecords`' `position` just before `next` gives the record.
+It's a whole replacement, so start from all that the sheet has:
+
+```stet
+import io
+import local/herbarium { Salvage, Specimen, correct }
+
+data NoSuchSheet { barcode: Text }
+
+// Returns where the sheet's write began, and a specimen with all of its attributes.
+fn find_sheet(catalogue: [u8], barcode: Str) -> (Size, Specimen) {
+  for salvaged in Salvage(catalogue) {
+    :record(start, record) = salvaged else continue
+    if (record.text(:barcode) catch _ { none }) != barcode { continue }
+    var specimen = Specimen.new()
+    for (attribute, text) in record.texts() { specimen.set_text(attribute, text) }
+    for (attribute, number) in record.numbers() { specimen.set_number(attribute, number) }
+    return (start, specimen)
+  }
+
+  fail NoSuchSheet { barcode }
+}
+
+fn main() {
+  var catalogue = io.read("catalogue")
+  (position, found) = find_sheet(catalogue, "UPS1000")
+  var specimen = found
+  specimen.set_number(:elevation_m, 650)
+
+  // If this fails, the catalogue is as it was.
+  end = correct(edit catalogue, position, specimen)
+  Console.print("The sheet now takes bytes {position} to {end}")
+  io.save("catalogue", catalogue)
+}
+```
+
+**After a correction, the positions of later sheets may be out of date,** since what follows moves to
+suit the new write. An old position may even be another sheet's by then, and `correct` would replace
+that one. So find each position anew, or go on from the end that the call returned. The positions of
+this sheet and of earlier ones still hold.
+
+You needn't repair first. A sheet can be corrected before or beyond damage, and the damaged bytes
+stay. If the next write's first bytes made a cut record whole, correcting that record leaves them for
+the next write.
+
+| `NotCorrected` | What's wrong |
+|-|-|
+| `outside` | The position is negative, or at or past the catalogue's end. |
+| `no_record` | `Salvage` gives no record there. The position is in damage, in an unchecked record, or inside a sheet, even one whose values spell a whole write. |
+| `entangled` | The new write would change what `Salvage` finds around it. It would make damaged bytes whole, or spoil a cut record that the old write made whole. That's rare, and never happens after a repair. |
 
 ### Recovering a damaged checked catalogue
 `CheckedRecords` stops at the first damage. `Salvage` finds the good records beyond it, and `repair`
@@ -221,12 +275,20 @@ At that rate 100 MB would take over an hour, so limit the size or the time if yo
 catalogue's source. To time it yourself:
 `stet build timing/recovery.stet -o tmp/recovery && tmp/recovery 4`.
 
+**Each correction goes through the catalogue up to its sheet.** Among a million specimens in 128 MB,
+that takes from 12 ms for the first to 50 ms for the last. If there's damage anywhere before the sheet
+or straight after it, `correct` also makes a copy of the catalogue and salvages both, which takes
+about 160 ms in all, and is as slow as salvage on bytes that are built to be slow. So to change more
+than a few sheets of a large catalogue, it's quicker to write it anew in one loop. To time it
+yourself: `stet build timing/correction.stet -o tmp/correction && tmp/correction`.
+
 A `Specimen` takes about 700 bytes at this size, so keep many specimens as records instead.
 
 ## What's proved
-The claims rest on four plain statements of the format, which share no code with the package:
+The claims rest on five plain statements of the format, which share no code with the package:
 meaning.stet says what some bytes mean, encoding.stet says which bytes a specimen is written as,
-sealing.stet says what a checked catalogue adds, and salvaging.stet says what salvage finds in one.
+sealing.stet says what a checked catalogue adds, salvaging.stet says what salvage finds in one, and
+correcting.stet says what a correction does to one.
 
 **Writing and reading back.** These hold for any attributes and any size. proved.stet states most of
 them by making the real calls.
@@ -286,6 +348,17 @@ them by making the real calls.
   catalogue comes out byte for byte.
 - `repair` fails exactly when there are bytes but no whole write, and the output is then as it was.
 
+**Correcting a sheet.** These hold for any bytes and any position.
+- `correct` always ends, and can't panic. If it fails, the catalogue is byte for byte as it was.
+- If it succeeds, the specimen's checked write is at the position, and the call returns its end. No
+  byte outside the old write is changed or lost, so damaged bytes stay.
+- Salvage then gives the same records in the same order, apart from exactly that one, which is the
+  specimen's. With damage before the sheet or straight after it, that's checked on every call, and a
+  correction that fails the check is refused.
+- It fails only if salvage gives no record at the position, or the new write would break that rule.
+- In an undamaged catalogue, any sheet can be corrected to any specimen, and the bytes are then those
+  of writing that specimen from the start.
+
 The proofs assume the claims of Stet's own library, and don't cover running out of memory. Some
 indexes are still checked as the code runs, but it's proved that none of those checks can fail. So a
 program that says `must not panic` can make every call, as test/strict_caller.sh shows.
@@ -304,8 +377,8 @@ program that says `must not panic` can make every call, as test/strict_caller.sh
 - That a specimen which is changed over and over stays in bounded memory.
 - That a caller can't be left with a reader, a `Salvage` or a `texts()` that a loop didn't advance.
   test/stale_iterator.sh checks that the compiler refuses such programs.
-- Which kind of `Damaged` or `Refused` a refusal or a stretch gives, and which attribute a `NotUtf8`
-  names.
+- Which kind of `Damaged`, `Refused` or `NotCorrected` a refusal or a stretch gives, and which
+  attribute a `NotUtf8` names.
 
 The tests also compare the writer and the reader with a slow version of the format in plain.tests,
 and run the built code on a million specimens. The times above are measured, and no test holds the
