@@ -54,7 +54,6 @@ internal fn correct(edit catalogue: List<u8>, position: Int, specimen: Specimen)
     // completed. So it's tried on a copy first.
     corrected = catalogue[..position] + write + catalogue[place.end..]
     proof sealing.is_found(record, catalogue[place.end..])
-    prove corrected[position..] == sealing.sealed(record) + catalogue[place.end..]
     if not keeps_the_others(catalogue, corrected, position) { fail :entangled }
     catalogue = corrected
   }
@@ -76,7 +75,6 @@ fn find_place(catalogue: [u8], position: Size) -> Place? {
 
   var salvage = Salvage(catalogue), is_clear = true
   loop {
-    invariant salvage.bytes == catalogue
     invariant has_sheet == correcting.has_sheet_at(sheets_left(salvage), position)
     invariant not is_clear or correcting.is_sound_between(catalogue, 0, salvage.covered)
     decreases catalogue.size - salvage.covered
@@ -113,7 +111,6 @@ fn keeps_the_others(catalogue: [u8], corrected: [u8], position: Size) -> Bool {
   growth = corrected.size - catalogue.size
   var before = Salvage(catalogue), after = Salvage(corrected)
   loop {
-    invariant before.bytes == catalogue and after.bytes == corrected
     invariant are_kept
       == (sheets_left(after) == correcting.corrected(sheets_left(before), position, new, growth))
     decreases catalogue.size - before.covered
@@ -144,8 +141,6 @@ inline fn next_record(edit salvage: Salvage) -> (Size, Record)? {
   }
 
   loop {
-    invariant salvage.bytes == bytes and sheets_left(salvage) == left
-    invariant salvage.covered >= old salvage.covered
     invariant salvaging.next_write(bytes, salvage.last_start, salvage.covered) == next
     decreases bytes.size - salvage.covered
 

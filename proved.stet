@@ -427,7 +427,6 @@ fn salvage_all(catalogue: [u8]) -> (List<Int>, List<List<u8>>) {
   var salvage = Salvage(catalogue), starts = List<Int>(), records = List<List<u8>>()
   spec var seen: [correcting.Sheet] = []
   loop {
-    invariant salvage.bytes == catalogue
     invariant seen + correcting.sheets_left(catalogue, salvage.last_start, salvage.covered)
       == sheets
     invariant starts == seen.map(sheet => sheet.start)
@@ -478,11 +477,7 @@ fn catalogue_of(entries: [Entry]) -> List<u8> {
   claim result == sealed_from(entries, 0, [])
 
   var bytes = List<u8>()
-  for at, entry in entries {
-    invariant bytes + sealed_from(entries, at, []) == sealed_from(entries, 0, [])
-
-    entry.write_checked(edit bytes)
-  }
+  for entry in entries { entry.write_checked(edit bytes) }
 
   bytes
 }
@@ -502,7 +497,6 @@ proof fn writes_are_sound(entries: [Entry], at: Int, before: [u8], after: [u8]) 
   spec rest = sealed_from(entries, at + 1, []) + after
   entry_is_record(entries[at])
   sealing.is_found(record, rest)
-  prove (before + writes + after)[before.size..] == sealing.sealed(record) + rest
   writes_are_sound(entries, at + 1, before + sealing.sealed(record), after)
 }
 

@@ -60,9 +60,7 @@ proof fn later_ones_move(
 
   if covered == bytes.size { return }
   spec next = next_write(bytes, last_start, covered)
-  write_moves(bytes, after, last_start, covered)
   search_moves(bytes, after, last_start, covered)
-  write_moves(bytes, after, last_start, next)
   if next > covered {
     later_ones_move(bytes, after, position, record, last_start, next)
   } else {
@@ -81,19 +79,7 @@ proof fn search_moves(bytes: [u8], after: [u8], from: Int, covered: Int) {
     == first_reaching(bytes, from, covered) + growth
 
   if from == bytes.size { return }
-  write_moves(bytes, after, from, from)
-  write_moves(bytes, after, from, from + 1)
   search_moves(bytes, after, from + 1, covered)
-}
-
-proof fn write_moves(bytes: [u8], after: [u8], from: Int, start: Int) {
-  require ends_alike(bytes, after, from), from <= start <= bytes.size
-
-  spec moved = start + after.size - bytes.size
-
-  claim ends_alike(bytes, after, start)
-  claim is_whole(after, moved) == is_whole(bytes, start)
-  claim record_at(after, moved) == record_at(bytes, start)
 }
 
 // Whether `after` ends with all the bytes from this position on.
