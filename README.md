@@ -276,11 +276,11 @@ catalogue's source. To time it yourself:
 `stet build timing/recovery.stet -o tmp/recovery && tmp/recovery 4`.
 
 **Each correction goes through the catalogue up to its sheet.** Among a million specimens in 128 MB,
-that takes from 12 ms for the first to 50 ms for the last. If there's damage anywhere before the sheet
-or straight after it, `correct` also makes a copy of the catalogue and salvages both, which takes
-about 160 ms in all, and is as slow as salvage on bytes that are built to be slow. So to change more
-than a few sheets of a large catalogue, it's quicker to write it anew in one loop. To time it
-yourself: `stet build timing/correction.stet -o tmp/correction && tmp/correction`.
+that takes from 12 ms for the first to 50 ms for the last. If there's damage anywhere before the
+sheet or straight after it, `correct` also makes a copy of the catalogue and salvages both. That
+takes about 160 ms in all, and bytes that are built to be slow hold it up too. So to change more than
+a few sheets of a large catalogue, it's quicker to write it anew in one loop. To time it yourself:
+`stet build timing/correction.stet -o tmp/correction && tmp/correction`.
 
 A `Specimen` takes about 700 bytes at this size, so keep many specimens as records instead.
 
