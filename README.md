@@ -132,7 +132,7 @@ this sheet and of earlier ones still hold.
 
 You needn't repair first. A sheet can be corrected before or beyond damage, and the damaged bytes
 stay. If the next write's first bytes made a cut record whole, correcting that record leaves them for
-the next write.
+the next write, as long as that write is whole. Otherwise they're replaced along with the record.
 
 | `NotCorrected` | What's wrong |
 |-|-|
@@ -299,8 +299,8 @@ them by making the real calls.
   attributes' final values. `write` leaves what's already in the output.
 - A record has 26 bytes, and an offset and a value for each attribute that's present. So a missing
   one costs only its bit. Offsets and numbers take the fewest bytes that hold them.
-- An unchecked catalogue gives back the record of each specimen that was written to it, in turn, and
-  then ends.
+- An undamaged unchecked catalogue gives back each record that was written to it, in order, and then
+  ends.
 - None of a `Specimen`'s calls can panic.
 
 **Reading.** These hold for any bytes.
@@ -308,8 +308,8 @@ them by making the real calls.
   `Record` has bytes that do.
 - A record that's cut short anywhere is refused, by both `read` and `read_first`, as long as no other
   bytes follow it.
-- An attribute reads as missing exactly when its bit is clear. Otherwise its value is the one that
-  the layout gives it, unless that's a text that isn't UTF-8, which fails.
+- An attribute reads as missing exactly when its bit is clear. Otherwise you get the value that's
+  stored for it. Reading a text fails exactly when it isn't UTF-8.
 - `texts()` and `numbers()` give each attribute that's present once, in the order of their bits, with
   those same values. `texts()` fails just where a text isn't UTF-8.
 - `Records` ends only when no byte is left. Otherwise it gives the record at its position and moves
@@ -321,27 +321,30 @@ them by making the real calls.
 **A checked catalogue.**
 - `write_checked` appends exactly the record and its 8-byte seal, whatever is already there, and
   can't panic.
-- Specimens and stored records that were written whole are given back the same and in order, whatever
-  follows them. `position` is then at the end of those writes, and if nothing is left the reader ends.
-- For any bytes, `CheckedRecords` ends only when no byte is left. Otherwise it gives a record exactly
-  when a whole one with its own seal is at its position, and if not, it fails and stays there. It
-  never panics or allocates.
+- `CheckedRecords` gives back every record before the first damage, the same and in order.
+  `position` is then at the end of those writes. The records beyond damage take `Salvage`.
+- For any bytes, `CheckedRecords` ends exactly when no byte is left. Until then, it gives the record
+  at its position if that's whole and matches its seal, and otherwise fails and stays there. It never
+  panics or allocates.
 - A write with one byte changed is always refused, whatever follows it, if its record is under 65,535
   bytes.
 - A write that's cut anywhere is always refused if nothing follows it.
-- Whatever follows a write that's cut after its seal, a record that's given in its place has the same
-  CRC-32. That a wrong one does so about once in four billion is the usual estimate for a 32-bit CRC,
-  and isn't proved.
+- If a write is cut after its seal and more bytes follow, a wrong record can be given in its place
+  only if it has the same CRC-32.
+
+It isn't proved that other damage is refused, such as several changed bytes, or one in a larger
+record. "Once in four billion" is just the usual estimate for a 32-bit CRC.
 
 **Salvage and repair.** These hold for any bytes.
 - Salvage always ends, and never fails, panics or allocates.
-- Its records and stretches come in order and account for every byte, and no byte is in both. A
-  stretch is never empty, and two never touch.
-- Each record is one that `CheckedRecords` accepts at its start. None is given twice, or lies wholly
-  inside another that's given.
-- A whole write is given, whatever is on either side of it. The only exceptions are a write that
-  lies wholly inside a given record's, and one inside which one given record ends and the next
-  begins, as in the forgery above.
+- Its records and stretches come in order. Every byte is in a record's write or in a stretch, and
+  never in both. A stretch is never empty, and two never touch.
+- Each record is one that `CheckedRecords` accepts at its start. No write is given twice, or lies
+  wholly inside another that's given. A sheet that you wrote again after a cut can still come twice,
+  if the second write made the first whole.
+- Every whole write is given, whatever is on either side of it, with two exceptions. It may lie
+  wholly inside a write that's given. Or it may lie across the place where two given writes meet, as
+  in the forgery above.
 - `CheckedRecords` goes through a repaired catalogue with no refusal, and gives exactly the records
   that salvage gives. `repair` leaves what's already in the output, always ends, and can't panic.
 - `was_needed` is true exactly when `CheckedRecords` would refuse something. If it wouldn't, the
@@ -351,11 +354,11 @@ them by making the real calls.
 **Correcting a sheet.** These hold for any bytes and any position.
 - `correct` always ends, and can't panic. If it fails, the catalogue is byte for byte as it was.
 - If it succeeds, the specimen's checked write is at the position, and the call returns its end. No
-  byte outside the old write is changed or lost, so damaged bytes stay.
-- Salvage then gives the same records in the same order, apart from exactly that one, which is the
-  specimen's. With damage before the sheet or straight after it, that's checked on every call, and a
-  correction that fails the check is refused.
-- It fails only if salvage gives no record at the position, or the new write would break that rule.
+  byte outside the old write is changed or lost, so every stretch's bytes stay.
+- Salvage then gives the specimen in that sheet's place, and every other record as before. With
+  damage before the sheet or straight after it, that's checked on every call, and a correction that
+  fails the check is refused.
+- A correction is refused only if it fails that check, or if salvage gives no record at the position.
 - In an undamaged catalogue, any sheet can be corrected to any specimen, and the bytes are then those
   of writing that specimen from the start.
 
