@@ -51,3 +51,67 @@ tests/samples.tests calls `cakile`, `linnaea`, `poa` and `from_abisko`.
    an empty specimen's write, and the sheet's first byte is changed, `repair` keeps that empty
    specimen. And `Records`, given a checked catalogue by mistake, gave one record of nonsense before
    it failed. Its first sheet had a `barcode` of 41 zeros and a `latitude_microdegrees` of 5.
+
+## 2027-01-06, a second review of the same code
+One bug found, in README.md's recovery program. I found none in the package's calls. A to D are the
+same specimens as above.
+
+### The bug
+**A second recovery can destroy the sheets that the first one kept.**
+- **Input:** Write A and B unchecked, and append C and D checked. Run the program under "Recovering
+  a damaged checked catalogue", just as README.md has it. It saves A and B as the 107 bytes of
+  `stretch-0`, and replaces the catalogue with one that lacks them. Now flip the lowest bit of the
+  catalogue's byte 43, and run it again.
+- **The right answer:** A's and B's bytes are still on disk. That file was their only copy, and
+  README.md gives this program as the way to keep a stretch, since it "may hold sound unchecked
+  records".
+- **What it did:** It replaced `stretch-0` with C's 44 damaged bytes, gave no warning, and exited
+  with 0. A and B are in no file. This happens when new damage starts at the same byte as an
+  old stretch.
+
+### What I tried
+Everything was run from outside the package, and I looked where the review above hadn't.
+- Seven builds of one caller: plain, `--dev`, `--no-avx512`, `--min`, a release, JavaScript and
+  Wasm. They agreed on 3,000 whole and damaged catalogues, 4,593 corrections and 14,128 refusals.
+  Every specimen read back as it was set, with numbers up to an `Int`'s limits, and texts with NULs,
+  byte order marks and emoji. `stet release` also passes on the package itself.
+- Records of 2 GiB and on either side of 4 GiB, where offsets take five bytes. They were read,
+  damaged, salvaged and corrected, and the sheet beyond each was corrected too.
+- Every change to one of the first 60 bytes of a write, for records from 65,533 to 70,036 bytes,
+  where the proof stops. All 61,200 were refused.
+- Repairing a catalogue into itself, which appends, and changing a copy of a `Specimen`.
+- `count`, `list`, `last`, `get`, `any`, `all`, `map` and `filter` on a `CheckedRecords` with
+  damage. Each passes the refusal on.
+- Times. A million sheets with all 200 attributes were written and queried in 3.3 s. Changing a
+  specimen is about as quick beside a 10 MB text as without one. A million writes that were all cut
+  at the same byte were salvaged in under 0.1 s, whichever byte it was.
+- README.md's programs on files: run twice, with no file, with 5,000 stretches, and while another
+  program appends. The correcting one also went through a link, which it kept.
+
+### For the owner to decide
+These are new, and the worst come first. The eight above are still open.
+
+9. **README.md's programs lose sheets that are appended while they run.** With a million sheets in
+   the file, another program appended one every 10 ms. The correcting program lost 9 of 14, and the
+   recovering one 16 of 20. Both exited with 0. README.md suggests appending to a file. Should it
+   say that nobody may do so meanwhile, or should its programs take turns?
+10. **Going on from a correction's end makes it easy to replace the wrong sheet.** No reader can
+    start at a position, so a caller has to slice, and positions then count from the slice. Take the
+    four sheets of item 1, and correct the second, which gives 90. `Salvage(catalogue[90..])` gives
+    UPS0001002 at 0. Correcting it at that position succeeds, and UPS0001000 is gone. README.md says
+    to "go on from the end", but not to add that end to each position.
+11. **Whole sheets can go missing from a catalogue that passes its checks.** Write 1,000 sheets of
+    65 bytes that differ only in their barcodes, and take out 4,160 bytes at a multiple of 512. At
+    43 of the 119 places, `repair` said that it wasn't needed, though 64 sheets were gone. So the
+    gap needn't start between two records. Taking out 4,096 bytes was always noticed, though at
+    byte 512 the reported loss was 64 bytes, for 64 sheets. Should a catalogue's count be checkable?
+12. **Moving an old catalogue across makes its damage look sound.** Write A, B and C unchecked, and
+    change B's last byte from 2 to 3. After README.md's loop, the checked reader gives B at 896 m
+    and not 640. The cut catalogue of item 2 passes `whole_size`, and is sealed with its 24,949 m.
+13. **Each copy of a reused `Specimen` is as large as the most that it ever held.** Set 50,000 bytes
+    of `field_notes` once. Then clear it, set a barcode and push it onto a list, 100,000 times. That
+    took 4.9 GB, and 52 MB without the notes. README.md says that `clear` keeps the memory, and to
+    keep many specimens as records, but not that copies take that memory too.
+14. **README.md's correcting program can't mend a sheet with a bad text.** If UPS1000 is a stored
+    record whose `collector` is "Linné" in Latin-1, it fails with `NotUtf8` and changes nothing. A
+    caller has to step through `texts()` by `next`, and no call gives just the bad text's bytes.
