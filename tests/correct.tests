@@ -3,8 +3,8 @@
 import herbarium { CheckedRecords, NotCorrected, Record, Specimen, correct }
 import ./given { Given, at, salvage_all, salvage_knowing }
 import ./samples {
-  Write, below_sea, cakile, catalogue_of, cut, far_below_sea, from_abisko, linnaea, much_damaged,
-  poa, unchecked_catalogue_of, with_false_overlap, write_holding, zeros,
+  Write, barcoded, below_sea, cakile, catalogue_of, cut, far_below_sea, from_abisko, linnaea,
+  much_damaged, poa, unchecked_catalogue_of, with_false_overlap, write_holding, zeros,
 }
 
 fn three_sheets() -> List<u8> { catalogue_of([cakile(), linnaea(), poa()]) }
@@ -52,6 +52,21 @@ test "of several equal sheets, just the one at the position is corrected" {
   var bytes = catalogue_of([poa(), poa(), poa()])
   expect correct(edit bytes, 44, cakile()) == 97
   expect bytes == catalogue_of([poa(), cakile(), poa()])
+}
+
+test "a position that an earlier correction gave to another sheet is refused" {
+  sheets = List.filled_by(4, i => barcoded("UPS000100{i}"))
+  var bytes = catalogue_of(sheets), first = copy sheets[0], third = copy sheets[2]
+  first.set_text(:remarks, "x".repeat(44))
+  third.set_number(:elevation_m, 650)
+  expect bytes.size == 180
+  expect correct(edit bytes, 0, first) == 90
+
+  expect correct(edit bytes, each(90, 0), third) fails _
+  expect bytes.size == 225 and bytes == catalogue_of([first, sheets[1], sheets[2], sheets[3]])
+
+  expect correct(edit bytes, 135, third) == 183
+  expect bytes.size == 228 and bytes == catalogue_of([first, sheets[1], third, sheets[3]])
 }
 
 test "a correction is refused wherever no whole write begins" {

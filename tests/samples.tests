@@ -59,6 +59,12 @@ pub fn from_abisko() -> Specimen {
   specimen
 }
 
+pub fn barcoded(barcode: Str) -> Specimen {
+  var specimen = Specimen.new()
+  specimen.set_text(:barcode, barcode)
+  specimen
+}
+
 // The write of a stored record whose only value is these bytes, which start 35 bytes into it.
 pub fn write_holding(value: [u8]) -> List<u8> {
   var specimen = Specimen.new(), write = List<u8>()
