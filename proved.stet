@@ -417,6 +417,27 @@ pub fn correction_changes_one_sheet(catalogue: [u8], position: Int, specimen: Sp
   after == expected
 }
 
+// Whatever the bytes and the position, a correction costs no sheet but one that the caller
+// expected to replace. Salvage gives any other as before, at the same place in the order.
+pub fn correction_spares_the_unexpected(
+  catalogue: [u8],
+  position: Int,
+  expected: [u8],
+  specimen: Specimen,
+  index: Size,
+) -> Bool {
+  claim result
+  claim never panics
+  claim terminates
+
+  var bytes = copy catalogue
+  _ = correct(edit bytes, position, specimen) catch _ { return bytes == catalogue }
+  (_, before) = salvage_all(catalogue)
+  (_, after) = salvage_all(bytes)
+  sheet = before.get(index) else return true
+  sheet == expected or after.get(index) == sheet
+}
+
 // Returns the records that salvage gives, and where their writes began.
 fn salvage_all(catalogue: [u8]) -> (List<Int>, List<List<u8>>) {
   spec sheets = correcting.sheets(catalogue)
