@@ -32,6 +32,7 @@ None.
     catalogue's order.
 15. A refused correction leaves the catalogue byte for byte as it was. No position makes it panic.
 16. A correction changes no other sheet, and neither loses nor adds one. The damaged bytes stay.
+17. A correction replaces only a record that's the one I said I expected, byte for byte.
 
 ## Other rules
 - Specimens with the same attributes encode to the same bytes, in whatever order they were set.

@@ -39,7 +39,7 @@ compile. A number is any `Int`, and a text can have any size.
 | `for record in CheckedRecords(bytes)` | Goes through a checked catalogue, and fails with `Refused` at a record that isn't as it was written. |
 | `for salvaged in Salvage(bytes)` | Goes through a checked catalogue past any damage, and never fails. It gives `:record(start, record)` for each whole write, and `:stretch(stretch)` for the bytes between. Its `next()` gives one at a time. |
 | `repair(bytes, edit output)` | Appends each salvaged record's write to `output` and returns a `Repair`, or fails with `NothingToKeep`. |
-| `correct(edit bytes, position, specimen)` | Replaces the record whose write began at `position` in a checked catalogue, and returns where the new write ends, or fails with `NotCorrected`. |
+| `correct(edit bytes, position, expected, specimen)` | Replaces the record whose write began at `position` in a checked catalogue, if its bytes are `expected`. It returns where the new write ends, or fails with `NotCorrected`. |
 | `encode()`, `write(edit bytes)` | Return the specimen's record, or append it to an unchecked catalogue. |
 | `Record.read(bytes)` | Checks that the bytes are exactly one record and borrows them, or fails with `Damaged`. |
 | `Record.read_first(bytes)` | The same, but other bytes may follow. The record's own are in its `bytes`. |
@@ -90,7 +90,8 @@ Its limits are these:
 ### Correcting one sheet
 `correct` puts a specimen's checked write in place of the one that began at a position. Take that
 position from `Salvage`, or from a `CheckedRecords`' `position` just before `next` gives the record.
-It's a whole replacement, so start from all that the sheet has:
+Also pass a copy of that record's `bytes`, as you read it, so that no other can be replaced by
+mistake. It's a whole replacement, so start from all that the sheet has:
 
 ```stet
 import io
@@ -98,15 +99,15 @@ import local/herbarium { Salvage, Specimen, correct }
 
 data NoSuchSheet { barcode: Text }
 
-// Returns where the sheet's write began, and a specimen with all of its attributes.
-fn find_sheet(catalogue: [u8], barcode: Str) -> (Size, Specimen) {
+// Returns where the sheet's write began, a copy of its record, and a specimen with its attributes.
+fn find_sheet(catalogue: [u8], barcode: Str) -> (Size, List<u8>, Specimen) {
   for salvaged in Salvage(catalogue) {
     :record(start, record) = salvaged else continue
     if (record.text(:barcode) catch _ { none }) != barcode { continue }
     var specimen = Specimen.new()
     for (attribute, text) in record.texts() { specimen.set_text(attribute, text) }
     for (attribute, number) in record.numbers() { specimen.set_number(attribute, number) }
-    return (start, specimen)
+    return (start, copy record.bytes, specimen)
   }
 
   fail NoSuchSheet { barcode }
@@ -114,30 +115,36 @@ fn find_sheet(catalogue: [u8], barcode: Str) -> (Size, Specimen) {
 
 fn main() {
   var catalogue = io.read("catalogue")
-  (position, found) = find_sheet(catalogue, "UPS1000")
+  (position, as_read, found) = find_sheet(catalogue, "UPS1000")
   var specimen = found
   specimen.set_number(:elevation_m, 650)
 
   // If this fails, the catalogue is as it was.
-  end = correct(edit catalogue, position, specimen)
+  end = correct(edit catalogue, position, as_read, specimen)
   Console.print("The sheet now takes bytes {position} to {end}")
   io.save("catalogue", catalogue)
 }
 ```
 
 **After a correction, the positions of later sheets may be out of date,** since what follows moves to
-suit the new write. An old position may even be another sheet's by then, and `correct` would replace
-that one. So find each position anew, or go on from the end that the call returned. The positions of
-this sheet and of earlier ones still hold.
+suit the new write. If an old position is another sheet's by then, `correct` refuses it. So find each
+position anew, or go on from the end that the call returned. A reader of `catalogue[end..]` counts
+from 0, so add `end` to its positions. The positions of this sheet and of earlier ones still hold.
+
+**Between identical records, the position decides.** `correct` can't tell apart two sheets whose
+records have the same bytes, so if a wrong position is the other one's, that one is replaced.
 
 You needn't repair first. A sheet can be corrected before or beyond damage, and the damaged bytes
 stay. If the next write's first bytes made a cut record whole, correcting that record leaves them for
 the next write, as long as that write is whole. Otherwise they're replaced along with the record.
 
+A refusal gives the first of these reasons that applies:
+
 | `NotCorrected` | What's wrong |
 |-|-|
 | `outside` | The position is negative, or at or past the catalogue's end. |
 | `no_record` | `Salvage` gives no record there. The position is in damage, in an unchecked record, or inside a sheet, even one whose values spell a whole write. |
+| `other_record` | The record there isn't the one that you expected, byte for byte. The position is out of date, or the sheet has changed since you read it. |
 | `entangled` | The new write would change what `Salvage` finds around it. It would make damaged bytes whole, or spoil a cut record that the old write made whole. That's rare, and never happens after a repair. |
 
 ### Recovering a damaged checked catalogue
@@ -353,14 +360,17 @@ record. "Once in four billion" is just the usual estimate for a 32-bit CRC.
 
 **Correcting a sheet.** These hold for any bytes and any position.
 - `correct` always ends, and can't panic. If it fails, the catalogue is byte for byte as it was.
+- It replaces only a record whose bytes are those that you expected. Salvage gives every other sheet
+  as before, at the same place in the order.
 - If it succeeds, the specimen's checked write is at the position, and the call returns its end. No
   byte outside the old write is changed or lost, so every stretch's bytes stay.
 - Salvage then gives the specimen in that sheet's place, and every other record as before. With
   damage before the sheet or straight after it, that's checked on every call, and a correction that
   fails the check is refused.
-- A correction is refused only if it fails that check, or if salvage gives no record at the position.
-- In an undamaged catalogue, any sheet can be corrected to any specimen, and the bytes are then those
-  of writing that specimen from the start.
+- A correction is refused only if it fails that check, if salvage gives no record at the position,
+  or if that record isn't the one that you expected.
+- In an undamaged catalogue, any sheet can be corrected to any specimen, given its position and its
+  record. The bytes are then those of writing that specimen from the start.
 
 The proofs assume the claims of Stet's own library, and don't cover running out of memory. Some
 indexes are still checked as the code runs, but it's proved that none of those checks can fail. So a

@@ -16,6 +16,7 @@ pub spec fn sheets_left(bytes: [u8], last_start: Int, covered: Int) -> [Sheet] {
   decreases bytes.size - covered
 
   claim every sheet in result { min(last_start, covered) <= sheet.start < bytes.size }
+  claim every sheet in result { sheet.record == record_at(bytes, sheet.start) }
 
   if covered >= bytes.size { return [] }
   next = next_write(bytes, last_start, covered)

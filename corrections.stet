@@ -11,13 +11,16 @@ import ./sealing
 import ./specimen { Specimen }
 
 // Why a correction was refused.
-pub type NotCorrected = outside | no_record | entangled
+pub type NotCorrected = outside | no_record | other_record | entangled
 
 NotCorrected is Shown {
   fn text(self) -> Text {
     match self {
       :outside => "nothing was corrected: that position is outside the catalogue"
       :no_record => "nothing was corrected: no sheet's whole checked write begins at that position"
+      :other_record =>
+        "nothing was corrected: the sheet at that position isn't the one that you expected, so "
+          + "find it again"
       :entangled =>
         "nothing was corrected: the new write would change how the damage around it is read, so "
           + "repair the catalogue first"
@@ -25,35 +28,42 @@ NotCorrected is Shown {
   }
 }
 
-// `end` is where the bytes to replace end. `is_clear` says that there's no damage anywhere before
-// them or straight after, so that no other write can be affected by what they hold.
-data Place { end: Size, is_clear: Bool }
+// `record` is the one to replace, and `end` is where its write's own bytes end. `is_clear` says
+// that there's no damage anywhere before them or straight after, so that no other write can be
+// affected by what they hold.
+data Place { record: Record, end: Size, is_clear: Bool }
 
-internal fn correct(edit catalogue: List<u8>, position: Int, specimen: Specimen) -> Size
-    fails NotCorrected {
+internal fn correct(
+  edit catalogue: List<u8>,
+  position: Int,
+  expected: [u8],
+  specimen: Specimen,
+) -> Size fails NotCorrected {
   spec record = encoding.record(specimen.contents)
+  spec is_expected = salvaging.record_at(old catalogue, position) == expected
 
-  claim succeeds == correcting.is_possible(old catalogue, position, record)
+  claim succeeds == (is_expected and correcting.is_possible(old catalogue, position, record))
   claim catalogue
     == if succeeds { correcting.spliced(old catalogue, position, record) } else { old catalogue }
   claim if succeeds { result == position + sealing.sealed(record).size }
   claim terminates
 
   if not (0 <= position < catalogue.size) { fail :outside }
-  place = find_place(catalogue, position) else fail :no_record
+  Place { record: found, end, is_clear } = find_place(catalogue, position) else fail :no_record
+  if found.bytes != expected { fail :other_record }
   var write = List<u8>()
   specimen.write_checked(edit write)
   new_end = position + write.size
   proof encoding.reads_back(specimen.contents)
 
-  if place.is_clear {
+  if is_clear {
     proof correcting.clear_is_possible(catalogue, position, record)
-    catalogue.replace_range(position, place.end, write)
+    catalogue.replace_range(position, end, write)
   } else {
     // The new write's bytes could complete a damaged write, or spoil one that the old bytes
     // completed. So it's tried on a copy first.
-    corrected = catalogue[..position] + write + catalogue[place.end..]
-    proof sealing.is_found(record, catalogue[place.end..])
+    corrected = catalogue[..position] + write + catalogue[end..]
+    proof sealing.is_found(record, catalogue[end..])
     if not keeps_the_others(catalogue, corrected, position) { fail :entangled }
     catalogue = corrected
   }
@@ -68,7 +78,8 @@ fn find_place(catalogue: [u8], position: Size) -> Place? {
 
   claim (result is not none) == has_sheet
   claim if result is some(place) {
-    position <= place.end <= catalogue.size
+    place.record.bytes == salvaging.record_at(catalogue, position)
+      and position <= place.end <= catalogue.size
       and place.end == correcting.own_end(catalogue, position)
       and (not place.is_clear or correcting.is_clear(catalogue, position))
   }
@@ -80,19 +91,20 @@ fn find_place(catalogue: [u8], position: Size) -> Place? {
     decreases catalogue.size - salvage.covered
 
     covered = salvage.covered
-    (start, _) = try next_record(edit salvage)
+    (start, record) = try next_record(edit salvage)
     if start != covered { is_clear = false }
     if start > position { return none }
-    if start == position { break }
+    if start == position {
+      // If the next write's first bytes made this one whole, they have to stay for that write.
+      end = salvage.covered
+      next_start = if next_record(edit salvage) is some((at, _)) { at } else { catalogue.size }
+      return Place { record, end: min(end, next_start), is_clear: is_clear and next_start == end }
+    }
+
     prove if is_clear { correcting.is_sound_between(catalogue, 0, salvage.covered) } by {
       correcting.sound_run_grows(catalogue, 0, start)
     }
   }
-
-  // If the next write's first bytes made this one whole, they have to stay for that write.
-  end = salvage.covered
-  next_start = if next_record(edit salvage) is some((start, _)) { start } else { catalogue.size }
-  Place { end: min(end, next_start), is_clear: is_clear and next_start == end }
 }
 
 // Whether salvage gives the same records from both, apart from the one at `position`, and the later

@@ -38,8 +38,9 @@ pub fn repair(catalogue: [u8], edit output: List<u8>) -> Repair fails NothingToK
 
 // Puts the specimen's checked write in place of the one that began at `position`, as
 // `CheckedRecords` or `Salvage` gave it, and returns where the new write ends. What follows moves
-// to suit. If it fails, the catalogue is as it was.
-pub fn correct(edit catalogue: List<u8>, position: Int, specimen: Specimen) -> Size
+// to suit. `expected` is a copy of the `bytes` of the record that you read there, and no other
+// record is ever replaced. If it fails, the catalogue is as it was.
+pub fn correct(edit catalogue: List<u8>, position: Int, expected: [u8], specimen: Specimen) -> Size
     fails NotCorrected {
-  corrections.correct(edit catalogue, position, specimen)
+  corrections.correct(edit catalogue, position, expected, specimen)
 }

@@ -401,20 +401,25 @@ fn is_read_to_its_end(catalogue: [u8]) -> Bool {
 // Whatever the bytes and the position, a refused correction changes nothing. After any other,
 // salvage gives the records that it gave before, in the same order, but for exactly one. That's the
 // one whose write began at the position, and it's now the specimen's.
-pub fn correction_changes_one_sheet(catalogue: [u8], position: Int, specimen: Specimen) -> Bool {
+pub fn correction_changes_one_sheet(
+  catalogue: [u8],
+  position: Int,
+  expected: [u8],
+  specimen: Specimen,
+) -> Bool {
   claim result
   claim never panics
   claim terminates
 
   var bytes = copy catalogue
-  _ = correct(edit bytes, position, specimen) catch _ { return bytes == catalogue }
+  _ = correct(edit bytes, position, expected, specimen) catch _ { return bytes == catalogue }
   (starts, before) = salvage_all(catalogue)
   (_, after) = salvage_all(bytes)
   index = starts.find(position) else return false
   proof correcting.starts_rise(catalogue, 0, 0)
-  var expected = copy before
-  expected[index] = specimen.encode()
-  after == expected
+  var wanted = copy before
+  wanted[index] = specimen.encode()
+  after == wanted
 }
 
 // Whatever the bytes and the position, a correction costs no sheet but one that the caller
@@ -431,7 +436,7 @@ pub fn correction_spares_the_unexpected(
   claim terminates
 
   var bytes = copy catalogue
-  _ = correct(edit bytes, position, specimen) catch _ { return bytes == catalogue }
+  _ = correct(edit bytes, position, expected, specimen) catch _ { return bytes == catalogue }
   (_, before) = salvage_all(catalogue)
   (_, after) = salvage_all(bytes)
   sheet = before.get(index) else return true
@@ -462,8 +467,8 @@ fn salvage_all(catalogue: [u8]) -> (List<Int>, List<List<u8>>) {
   }
 }
 
-// In an undamaged catalogue, any sheet can be corrected to any specimen. The bytes are then those
-// of writing that specimen from the start, and the call says where its write ends.
+// In an undamaged catalogue, any sheet that's expected can be corrected to any specimen. The bytes
+// are then those of writing that specimen from the start, and the call says where its write ends.
 pub fn correction_is_as_if_written(
   earlier: [Entry],
   wrong: Entry,
@@ -491,7 +496,7 @@ pub fn correction_is_as_if_written(
   prove bytes[head.size..] == rest
   proof encoding.reads_back(specimen.contents)
   proof correcting.clear_is_possible(bytes, head.size, encoding.record(specimen.contents))
-  correct(edit bytes, head.size, specimen) == expected_end and bytes == expected
+  correct(edit bytes, head.size, wrong.encode(), specimen) == expected_end and bytes == expected
 }
 
 fn catalogue_of(entries: [Entry]) -> List<u8> {

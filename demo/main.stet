@@ -85,25 +85,25 @@ fn recover(damaged: [u8]) -> List<u8> {
   repaired
 }
 
-// Returns where the sheet's write began, and a specimen with all of its attributes.
-fn find_sheet(catalogue: [u8], barcode: Str) -> (Size, Specimen)? {
+// Returns where the sheet's write began, a copy of its record, and a specimen with its attributes.
+fn find_sheet(catalogue: [u8], barcode: Str) -> (Size, List<u8>, Specimen)? {
   for salvaged in Salvage(catalogue) {
     :record(start, record) = salvaged else continue
     if (record.text(:barcode) catch _ { none }) != barcode { continue }
     var specimen = Specimen.new()
     for (attribute, text) in record.texts() { specimen.set_text(attribute, text) }
     for (attribute, number) in record.numbers() { specimen.set_number(attribute, number) }
-    return (start, specimen)
+    return (start, copy record.bytes, specimen)
   }
 
   none
 }
 
 fn rename(edit catalogue: List<u8>, barcode: Str, name: Str) {
-  (position, found) = find_sheet(catalogue, barcode) else fail NoSuchSheet { barcode }
+  (position, as_read, found) = find_sheet(catalogue, barcode) else fail NoSuchSheet { barcode }
   var specimen = found
   specimen.set_text(:scientific_name, name)
-  end = correct(edit catalogue, position, specimen)
+  end = correct(edit catalogue, position, as_read, specimen)
   Console.print("{barcode} now takes bytes {position} to {end}")
 }
 

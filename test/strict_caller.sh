@@ -39,7 +39,7 @@ fn main() {
 
   var repaired = List<u8>()
   Console.print("{repair(checked, edit repaired).kept}")
-  Console.print("{correct(edit checked, name.to_int() else 0, specimen)}")
+  Console.print("{correct(edit checked, name.to_int() else 0, record.bytes, specimen)}")
 
   specimen.remove_text(:collector)
   specimen.remove_number(:ploidy)

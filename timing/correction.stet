@@ -34,10 +34,10 @@ fn specimen_of(record: Record) -> Specimen {
   specimen
 }
 
-fn find_sheet(catalogue: [u8], barcode: Str) -> (Size, Specimen) {
+fn find_sheet(catalogue: [u8], barcode: Str) -> (Size, List<u8>, Specimen) {
   for salvaged in Salvage(catalogue) {
     if salvaged is :record(start, record) and record.text(:barcode) == barcode {
-      return (start, specimen_of(record))
+      return (start, copy record.bytes, specimen_of(record))
     }
   }
 
@@ -56,10 +56,11 @@ fn run(name: Str, damage: [u8]) {
   Console.print("{name}: {catalogue.size} bytes")
   start = Clock.monotonic()
   for number in seen_numbers {
-    (position, found) = timed("find sheet {number}", () => find_sheet(catalogue, "UPS{number}"))
+    (position, as_read, found) =
+      timed("find sheet {number}", () => find_sheet(catalogue, "UPS{number}"))
     var specimen = copy found
     specimen.set_text(:remarks, "Seen 2027")
-    end = timed("correct it", () => correct(edit catalogue, position, specimen))
+    end = timed("correct it", () => correct(edit catalogue, position, as_read, specimen))
     if end != position + 8 + specimen.encode().size { fail WrongAnswer { job: name } }
   }
 
