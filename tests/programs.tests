@@ -1,11 +1,11 @@
 // Runs README.md's programs, which examples/ holds, on a simulated machine.
 
-import herbarium { Specimen }
-import server/scenarios { CommandResult, read_file_bytes, run_command, write_file }
+import herbarium { Salvage, Specimen }
+import server/scenarios { CommandResult, main_host, read_file_bytes, run_command, write_file }
 import ../examples/correct
 import ../examples/recover
 import ./samples {
-  barcoded, cakile, catalogue_of, cut, from_abisko, linnaea, poa, unchecked_catalogue_of,
+  barcoded, cakile, catalogue_of, cut, from_abisko, linnaea, poa, unchecked_catalogue_of, zeros,
 }
 
 const readme: [u8] = embed "../README.md"
@@ -81,5 +81,62 @@ test "a second recovery at the same byte keeps what the first one saved" with sc
     expect first_names == ["stretch-0"] and second_names == ["stretch-0-2"]
     expect bytes_of("catalogue")
       == catalogue_of([from_abisko(), barcoded("UPS1000"), barcoded("UPS1000")])
+  })
+}
+
+// Stray bytes, and where they're put. There are few places, so that stretches often start alike.
+data Damage { place: Place, bytes: List<u8> }
+type Place = Int where 0 <= it <= 3
+type Rounds = List<(Damage, Damage)> where it.size <= 6
+
+fn stretches_of(catalogue: [u8]) -> List<List<u8>> {
+  Salvage(catalogue).filter_map(salvaged => {
+    if salvaged is :stretch(stretch) { copy stretch.bytes } else { none }
+  })
+}
+
+test "however often it's damaged and recovered, each stretch stays under the name it was given" (
+  rounds: Rounds,
+) with scenarios {
+  on_machine(() => {
+    write_file("catalogue", catalogue_of([poa(), poa()]))
+    var names = List<Text>(), stretches = List<List<u8>>()
+    for (first, second) in rounds {
+      var damaged = bytes_of("catalogue") + catalogue_of([cakile()])
+      for damage in [first, second] {
+        damaged.replace_range(22 * damage.place, 22 * damage.place, damage.bytes)
+      }
+
+      write_file("catalogue", damaged)
+      stretches.append(stretches_of(damaged))
+      names.append(recover_and_name())
+      expect names.map(name => bytes_of(name)) == stretches
+    }
+  })
+}
+
+test "whatever fails, a recovery saves every stretch or leaves the catalogue" with scenarios {
+  on_machine(() => {
+    damaged = cakile().encode() + catalogue_of([poa()]) + linnaea().encode()
+    write_file("catalogue", damaged)
+    write_file("stretch-0", "an earlier stretch")
+    ending = simulate(() => run(:recover))
+
+    expect bytes_of("stretch-0") == "an earlier stretch".bytes
+    if ending.exit_code == 0 or bytes_of("catalogue") != damaged {
+      expect bytes_of("catalogue") == catalogue_of([poa(), barcoded("UPS1000")])
+      expect bytes_of("stretch-0-2") == cakile().encode()
+      expect bytes_of("stretch-89") == linnaea().encode()
+    }
+  })
+}
+
+test "a recovery fails if there's room for the catalogue but not for a stretch" with scenarios {
+  on_machine(() => {
+    damaged = catalogue_of([poa()]) + zeros(50_000)
+    write_file("catalogue", damaged)
+    main_host().edit_disk(disk => { disk.free_bytes = 20_000 })
+    expect run(:recover).exit_code == 1
+    expect bytes_of("catalogue") == damaged
   })
 }
