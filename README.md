@@ -153,7 +153,21 @@ makes a sound catalogue of them:
 
 ```stet
 import io
-import local/herbarium { Salvage, Specimen, repair }
+import local/herbarium { Salvage, Specimen, Stretch, repair }
+
+// Returns the name that it chose. A file that's already there may be some sheets' only copy.
+fn save_stretch(stretch: Stretch) -> Text {
+  var name = "stretch-{stretch.start}", number = 1
+  loop {
+    io.save_new("./{name}", stretch.bytes) catch io.Error { reason: :exists, .. } {
+      number += 1
+      name = "stretch-{stretch.start}-{number}"
+      continue
+    }
+
+    return name
+  }
+}
 
 fn main() {
   damaged = io.read("catalogue")
@@ -169,7 +183,8 @@ fn main() {
       }
       :stretch(stretch) => {
         Console.print("At byte {stretch.start}, after {previous}: {stretch.refusal}")
-        io.save("stretch-{stretch.start}", stretch.bytes)
+        name = save_stretch(stretch)
+        Console.print("Saved it as {name}")
         is_after_damage = true
       }
     }
@@ -189,7 +204,9 @@ fn main() {
 ```
 
 **A stretch may hold sound unchecked records, which repair leaves out.** So keep its bytes before
-you replace the catalogue. `Records(stretch.bytes)` reads those that it begins with.
+you replace the catalogue. `Records(stretch.bytes)` reads those that it begins with. This program
+saves each stretch under a name that's free, such as `stretch-0` and then `stretch-0-2`, and prints
+that name. If it can't save one, it fails and leaves the catalogue as it was.
 
 A write is whole if `CheckedRecords` would accept it there. A `Stretch` runs to the next whole write
 or the end, however many writes were spoiled. It has its `start`, its `bytes`, and the `refusal`

@@ -1,5 +1,19 @@
-import herbarium { Salvage, Specimen, repair }
+import herbarium { Salvage, Specimen, Stretch, repair }
 import io
+
+// Returns the name that it chose. A file that's already there may be some sheets' only copy.
+fn save_stretch(stretch: Stretch) -> Text {
+  var name = "stretch-{stretch.start}", number = 1
+  loop {
+    io.save_new("./{name}", stretch.bytes) catch io.Error { reason: :exists, .. } {
+      number += 1
+      name = "stretch-{stretch.start}-{number}"
+      continue
+    }
+
+    return name
+  }
+}
 
 fn main() {
   damaged = io.read("catalogue")
@@ -15,7 +29,8 @@ fn main() {
       }
       :stretch(stretch) => {
         Console.print("At byte {stretch.start}, after {previous}: {stretch.refusal}")
-        io.save("stretch-{stretch.start}", stretch.bytes)
+        name = save_stretch(stretch)
+        Console.print("Saved it as {name}")
         is_after_damage = true
       }
     }
