@@ -87,6 +87,23 @@ Its limits are these:
 - Forgery isn't caught, since anyone can work out a checksum.
 - Nor is the loss of whole records, as when a catalogue is cut exactly between two.
 
+### Appending a sheet to a file
+```stet
+import io
+import local/herbarium { Specimen }
+
+fn main() {
+  var specimen = Specimen.new(), write = List<u8>()
+  specimen.set_text(:barcode, "UPS1001")
+  specimen.write_checked(edit write)
+
+  // This waits for the program's turn, and starts the catalogue if there's none.
+  var turn = io.open_appender("catalogue")
+  turn.add(write)
+  turn.sync()
+}
+```
+
 ### Correcting one sheet
 `correct` puts a specimen's checked write in place of the one that began at a position. Take that
 position from `Salvage`, or from a `CheckedRecords`' `position` just before `next` gives the record.

@@ -2,6 +2,7 @@
 
 import herbarium { Salvage, Specimen }
 import server/scenarios { CommandResult, main_host, read_file_bytes, run_command, write_file }
+import ../examples/append
 import ../examples/correct
 import ../examples/recover
 import ./samples {
@@ -24,7 +25,7 @@ test "README.md shows each program just as it's tested" {
   expect shown.count("import io\n") == examples.size
 }
 
-type Program = correct | recover
+type Program = append | correct | recover
 
 fn on_machine(scene: fn()) {
   scenarios.run(recover.main, autostart: false, other_programs: main_of, scene)
@@ -32,6 +33,7 @@ fn on_machine(scene: fn()) {
 
 fn main_of(name: Str) -> u8 {
   match Program.from_name(name) else panic("no such program") {
+    :append => append.main()
     :correct => correct.main()
     :recover => recover.main()
   }
@@ -45,6 +47,15 @@ fn corrected_sheet() -> Specimen {
   var specimen = barcoded("UPS1000")
   specimen.set_number(:elevation_m, 650)
   specimen
+}
+
+test "appending starts a catalogue if there's none, and otherwise adds to it" with scenarios {
+  on_machine(() => {
+    for count in 1..=2 {
+      expect run(:append) == CommandResult {}
+      expect bytes_of("catalogue") == catalogue_of(List.filled(count, barcoded("UPS1001")))
+    }
+  })
 }
 
 test "a catalogue file is recovered, and then corrected" with scenarios {
