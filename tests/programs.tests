@@ -1,7 +1,9 @@
 // Runs README.md's programs, which examples/ holds, on a simulated machine.
 
 import herbarium { Salvage, Specimen }
-import server/scenarios { CommandResult, main_host, read_file_bytes, run_command, write_file }
+import server/scenarios {
+  CommandResult, check_concurrent, main_host, read_file_bytes, run_command, write_file,
+}
 import ../examples/append
 import ../examples/correct
 import ../examples/recover
@@ -27,19 +29,18 @@ test "README.md shows each program just as it's tested" {
 
 type Program = append | correct | recover
 
-fn on_machine(scene: fn()) {
-  scenarios.run(recover.main, autostart: false, other_programs: main_of, scene)
-}
+fn on_machine(scene: fn()) { scenarios.run(chosen_main, autostart: false, scene) }
 
-fn main_of(name: Str) -> u8 {
-  match Program.from_name(name) else panic("no such program") {
+// Runs the program that the command line names.
+fn chosen_main() -> u8 {
+  match Program.from_name("{Env.args()[0]}") else panic("no such program") {
     :append => append.main()
     :correct => correct.main()
     :recover => recover.main()
   }
 }
 
-fn run(program: Program) -> CommandResult { run_command("", program: program.name) }
+fn run(program: Program) -> CommandResult { run_command(program.name) }
 
 fn bytes_of(name: Str) -> List<u8> { read_file_bytes(name) else panic("{name} is missing") }
 
@@ -149,5 +150,12 @@ test "a recovery fails if there's room for the catalogue but not for a stretch" 
     main_host().edit_disk(disk => { disk.free_bytes = 20_000 })
     expect run(:recover).exit_code == 1
     expect bytes_of("catalogue") == damaged
+  })
+}
+
+test "a sheet that's appended during a correction or a recovery is kept" with scenarios {
+  on_machine(() => {
+    write_file("catalogue", catalogue_of([barcoded("UPS1000")]))
+    check_concurrent(each("correct", "recover"), "append")
   })
 }
