@@ -4,6 +4,7 @@ import herbarium { Salvage, Specimen }
 import server/scenarios {
   CommandResult, check_concurrent, main_host, read_file_bytes, run_command, write_file,
 }
+import tasks
 import ../examples/append
 import ../examples/correct
 import ../examples/recover
@@ -153,9 +154,44 @@ test "a recovery fails if there's room for the catalogue but not for a stretch" 
   })
 }
 
-test "a sheet that's appended during a correction or a recovery is kept" with scenarios {
+test "any two programs at once do what they would one after the other" with scenarios {
   on_machine(() => {
-    write_file("catalogue", catalogue_of([barcoded("UPS1000")]))
-    check_concurrent(each("correct", "recover"), "append")
+    write_file("catalogue", catalogue_of([barcoded("UPS1000")]) + cakile().encode())
+    check_concurrent(each(Program.all).name, each(Program.all).name)
+  })
+}
+
+test "two programs can start a catalogue at once" with scenarios {
+  on_machine(() => check_concurrent("append", "append"))
+}
+
+test "correcting or recovering fails if there's no catalogue, and starts none" with scenarios {
+  on_machine(() => {
+    expect run(each(:correct, :recover)).exit_code == 1
+    expect read_file_bytes("catalogue") is none
+  })
+}
+
+fn count_in_file(specimen: Specimen) -> Int {
+  catalogue = bytes_of("catalogue")
+  wanted = specimen.encode()
+  Salvage(catalogue).list().count(found => found is :record(_, record) and record.bytes == wanted)
+}
+
+test "whatever fails while all three run, no sheet is lost and none is kept waiting"
+    with scenarios {
+  on_machine(() => {
+    unchecked = cakile().encode()
+    write_file("catalogue", unchecked + catalogue_of([barcoded("UPS1000"), poa()]))
+    succeeded = simulate(() => tasks.map(Program.all, program => run(program).exit_code == 0))
+    done = Program.all.filter(program => succeeded[Int(program)])
+    expect run(:append).exit_code == 0
+
+    corrected = count_in_file(corrected_sheet())
+    expect corrected >= Int(done.has(:correct))
+    expect corrected + count_in_file(barcoded("UPS1000")) >= 1 + Int(done.has(:recover))
+    expect count_in_file(barcoded("UPS1001")) >= 1 + Int(done.has(:append))
+    expect count_in_file(poa()) == 1
+    expect bytes_of("catalogue").starts_with(unchecked) or bytes_of("stretch-0") == unchecked
   })
 }
