@@ -33,6 +33,8 @@ None.
 15. A refused correction leaves the catalogue byte for byte as it was. No position makes it panic.
 16. A correction changes no other sheet, and neither loses nor adds one. The damaged bytes stay.
 17. A correction replaces only a record that's the one I said I expected, byte for byte.
+18. README.md's programs, just as it shows them, never lose a sheet or a saved stretch, however often
+    they run, and even when they run at once.
 
 ## Other rules
 - Specimens with the same attributes encode to the same bytes, in whatever order they were set.
@@ -51,5 +53,7 @@ None.
 - If the old write shares its last bytes with the next sheet's write, that sheet keeps them.
 - A correction is refused if its write would change what salvage finds around it, by spoiling a cut
   record that the old write made whole, or by making damaged bytes whole.
+- README.md's correcting and recovering programs fail if there's no catalogue, and don't start one.
+- A recovery that fails leaves the stretches that it had saved, and the next one saves them again.
 - Numbers are whole, and a measurement has its unit in its name, as in `latitude_microdegrees`.
 - A number's range isn't checked against its meaning, so a `collection_month` of 13 is stored as given.

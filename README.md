@@ -87,7 +87,9 @@ Its limits are these:
 - Forgery isn't caught, since anyone can work out a checksum.
 - Nor is the loss of whole records, as when a catalogue is cut exactly between two.
 
-### Appending a sheet to a file
+### Appending a sheet to a file, and taking turns
+The package touches no files, so that's up to your program:
+
 ```stet
 import io
 import local/herbarium { Specimen }
@@ -103,6 +105,15 @@ fn main() {
   turn.sync()
 }
 ```
+
+This program and the two below take turns, so none loses another's work. `io.open_appender` waits
+until no other program has the turn. A turn ends when it's dropped, so a program that fails or is
+killed keeps nobody waiting. One that's killed as it appends may leave a cut write to recover from.
+
+**Anything else that changes the file must take its turn in the same way,** or sheets can vanish
+with no warning. Take the turn before you read the file. `io.save` puts a new file at that name,
+which ends the turn, so save only once, and last. In another language, open the file, wait for an
+exclusive `flock` on it, and start again if the name has come to lead to another file.
 
 ### Correcting one sheet
 `correct` puts a specimen's checked write in place of the one that began at a position. Take that
@@ -131,7 +142,12 @@ fn find_sheet(catalogue: [u8], barcode: Str) -> (Size, List<u8>, Specimen) {
 }
 
 fn main() {
-  var catalogue = io.read("catalogue")
+  // Taking a turn would start a catalogue, so fail first if there's none.
+  _ = io.open("catalogue")
+
+  // Take the turn before reading. It lasts until the save, so that has to come last.
+  turn = io.open_appender("catalogue")
+  var catalogue = turn.file.read_all()
   (position, as_read, found) = find_sheet(catalogue, "UPS1000")
   var specimen = found
   specimen.set_number(:elevation_m, 650)
@@ -187,7 +203,12 @@ fn save_stretch(stretch: Stretch) -> Text {
 }
 
 fn main() {
-  damaged = io.read("catalogue")
+  // Taking a turn would start a catalogue, so fail first if there's none.
+  _ = io.open("catalogue")
+
+  // Take the turn before reading. It lasts until the save, so that has to come last.
+  turn = io.open_appender("catalogue")
+  damaged = turn.file.read_all()
 
   // Find the damage, name the sheets beside it, and keep its bytes.
   var previous: Str = "the start", is_after_damage = false

@@ -18,7 +18,12 @@ fn find_sheet(catalogue: [u8], barcode: Str) -> (Size, List<u8>, Specimen) {
 }
 
 fn main() {
-  var catalogue = io.read("catalogue")
+  // Taking a turn would start a catalogue, so fail first if there's none.
+  _ = io.open("catalogue")
+
+  // Take the turn before reading. It lasts until the save, so that has to come last.
+  turn = io.open_appender("catalogue")
+  var catalogue = turn.file.read_all()
   (position, as_read, found) = find_sheet(catalogue, "UPS1000")
   var specimen = found
   specimen.set_number(:elevation_m, 650)

@@ -16,7 +16,12 @@ fn save_stretch(stretch: Stretch) -> Text {
 }
 
 fn main() {
-  damaged = io.read("catalogue")
+  // Taking a turn would start a catalogue, so fail first if there's none.
+  _ = io.open("catalogue")
+
+  // Take the turn before reading. It lasts until the save, so that has to come last.
+  turn = io.open_appender("catalogue")
+  damaged = turn.file.read_all()
 
   // Find the damage, name the sheets beside it, and keep its bytes.
   var previous: Str = "the start", is_after_damage = false
