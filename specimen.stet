@@ -42,6 +42,9 @@ pub type Specimen {
     }
   }
 
+  // A copy gets all of the buffer's bytes, so their number has to go by what the specimen holds.
+  claim @values.bytes.size <= 2 * encoding.values_below(@contents, 200).size + 1024
+
 pub fn Specimen.new() -> Specimen {
   claim result.contents == encoding.nothing()
 
