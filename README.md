@@ -34,7 +34,7 @@ compile. A number is any `Int`, and a text can have any size.
 |-|-|
 | `Specimen.new()` | Starts a specimen with no attributes. |
 | `set_text(a, text)`, `set_number(a, n)` | Set or replace an attribute, in any order. |
-| `remove_text(a)`, `remove_number(a)`, `clear()` | Make one attribute missing, or all of them. `clear` keeps the memory, for reuse. |
+| `remove_text(a)`, `remove_number(a)`, `clear()` | Make one attribute missing, or all of them. `clear` keeps the memory for reuse, but a copy doesn't get it. |
 | `write_checked(edit bytes)` | Appends a `Specimen`, or a stored `Record` unchanged, to a checked catalogue. |
 | `for record in CheckedRecords(bytes)` | Goes through a checked catalogue, and fails with `Refused` at a record that isn't as it was written. |
 | `for salvaged in Salvage(bytes)` | Goes through a checked catalogue past any damage, and never fails. It gives `:record(start, record)` for each whole write, and `:stretch(stretch)` for the bytes between. Its `next()` gives one at a time. |
@@ -344,7 +344,8 @@ takes about 160 ms in all, and bytes that are built to be slow hold it up too. S
 a few sheets of a large catalogue, it's quicker to write it anew in one loop. To time it yourself:
 `stet build timing/correction.stet -o tmp/correction && tmp/correction`.
 
-A `Specimen` takes about 700 bytes at this size, so keep many specimens as records instead.
+A `Specimen` takes about 700 bytes at this size, so keep many specimens as records instead. A copy's
+memory goes by what the specimen holds when it's copied, however long a text it once had.
 
 ## What's proved
 The claims rest on five plain statements of the format, which share no code with the package:
@@ -364,6 +365,8 @@ them by making the real calls.
 - An undamaged unchecked catalogue gives back each record that was written to it, in order, and then
   ends.
 - None of a `Specimen`'s calls can panic.
+- Whatever was cleared, removed or replaced, the size of a `Specimen`'s buffer is at most twice that
+  of its values, and 1,024 bytes more. That leaves out the buffer's spare capacity.
 
 **Reading.** These hold for any bytes.
 - `Record.read` accepts the bytes exactly when their bitmap and offsets fit their length, and every
@@ -442,7 +445,11 @@ program that says `must not panic` can make every call, as test/strict_caller.sh
 - The numbers in a `Repair`'s `kept` and `losses`.
 - That opening a record and reading one attribute doesn't go through the other values.
   test/long_neighbour.stet checks that by the time that it takes.
-- That a specimen which is changed over and over stays in bounded memory.
+- That a specimen which is changed over and over stays in bounded memory, and that a copy doesn't get
+  its spare capacity. test/copies.stet measures 20,000 copies.
+- That the three programs which change a file lose no sheet or saved stretch. examples/ holds them
+  as they're shown here. tests/programs.tests runs them at once on a simulated machine, through
+  kills, power cuts and disk faults, and test/turns.sh runs them on a million sheets.
 - That a caller can't be left with a reader, a `Salvage` or a `texts()` that a loop didn't advance.
   test/stale_iterator.sh checks that the compiler refuses such programs.
 - Which kind of `Damaged`, `Refused` or `NotCorrected` a refusal or a stretch gives, and which

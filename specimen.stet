@@ -62,8 +62,15 @@ pub inline fn Specimen.set_text(edit self, attribute: TextAttribute, text: Str) 
   claim @contents == (old @contents).with_item_at(Int(attribute), text.bytes)
 
   bit = attribute.bit()
-  start = @make_room(bit, text.size)
-  @values.put_text(proof_only(@slots[bit]), start, text.bytes)
+  if not @present.has(bit) and not @values.has_room(text.size) {
+    @present.add(bit)
+    @slots[bit] = u8(@values.count())
+    @values.grow_by_text(text.bytes)
+  } else {
+    start = @make_room(bit, text.size)
+    @values.put_text(proof_only(@slots[bit]), start, text.bytes)
+  }
+
   proof encoding.one_change(@contents, bit, text.bytes, 200)
   @contents = proof_only(@contents.with_item_at(bit, text.bytes))
 }
@@ -95,8 +102,8 @@ pub fn Specimen.remove_number(edit self, attribute: NumberAttribute) {
   @remove(attribute.bit())
 }
 
-// Makes every attribute missing, and keeps the memory for the next specimen.
-pub fn Specimen.clear(edit self) {
+// Makes every attribute missing, and keeps the memory for the next specimen. A copy doesn't get it.
+pub inline fn Specimen.clear(edit self) {
   claim @contents == encoding.nothing()
 
   @present = Bitmap.empty()

@@ -85,3 +85,11 @@ test "changing a specimen over and over keeps its other values, in bounded memor
     expect pair.specimen.values.bytes.size <= 400
   }
 }
+
+test "a long text leaves no long buffer behind, and the others stay" (changes: List<Step>) {
+  var pair = steps.after(changes + [:set_edge_text(0, "x".repeat(50_000))])
+  expect pair.specimen.encode() == plain.encode(pair.model)
+  pair.apply(each(:remove_edge_text(0), :set_edge_text(0, "none")))
+  expect pair.specimen.encode() == plain.encode(pair.model)
+  expect pair.specimen.values.bytes.size <= 2 * plain.encode(pair.model).size + 1024
+}

@@ -12,6 +12,14 @@ import ./meaning
 // value is appended to the output as a whole block, and the excess is cut off.
 internal const block_size = 32
 
+// A copy takes as much memory as the buffer's size, whatever its capacity. So that size is kept to
+// twice the values' and this much more, which lets a usual specimen be refilled without growing.
+const max_spare = 1024
+
+// Growing takes enough extra that a typical specimen only has to grow once.
+const extra_room = 6 * block_size
+const extra_slots = 12
+
 // Where a slot's value is in `bytes`.
 type Span { start: Size, size: Size }
 
@@ -41,13 +49,18 @@ internal fn Values.count(self) -> Size { @spans.size }
 
 internal fn Values.total_size(self) -> Size { @used - @wasted }
 
-// Removes every slot, and keeps the memory.
-internal fn Values.clear(edit self) {
+internal inline fn Values.has_room(self, size: Size) -> Bool {
+  @used + size + block_size <= @bytes.size
+}
+
+// Removes every slot, and keeps the buffer's capacity.
+internal inline fn Values.clear(edit self) {
   claim @count() == 0 and @total_size() == 0
 
   @used = 0
   @wasted = 0
   @spans.clear()
+  if @bytes.size > max_spare { @bytes.truncate(max_spare) }
 }
 
 // Adds a slot with room for a value of this size, and returns where its bytes have to go.
@@ -56,12 +69,30 @@ internal inline fn Values.add(edit self, size: Size) -> Size {
 
   claim @count() == (old self).count() + 1 and @total_size() == (old self).total_size() + size
   claim @is_newest((old self).count(), result, size) and @keeps(old self, (old self).count())
+  claim if (old self).is_compact() { @is_compact() }
 
   @reserve(size)
   start = @used
   @used += size
   @spans.push(Span { start, size })
   start
+}
+
+// Adds a slot for a text that there's no room for. `add` would fill the room with zeros first,
+// which slows down a specimen that gets a long text after each `clear`.
+internal fn Values.grow_by_text(edit self, text: [u8]) {
+  claim @count() == (old self).count() + 1 and @total_size() == (old self).total_size() + text.size
+  claim @get((old self).count()) == text and @keeps(old self, (old self).count())
+  claim @is_compact()
+
+  if @wasted > @total_size() { @drop_waste() }
+  @bytes.truncate(@used)
+  @bytes.reserve(text.size + extra_room)
+  @bytes.extend(text)
+  @bytes.grow_by(extra_room, 0)
+  @spans.reserve(extra_slots)
+  @spans.push(Span { start: @used, size: text.size })
+  @used += text.size
 }
 
 // The same as `add`, but the room takes the place of a slot's value.
@@ -71,9 +102,11 @@ internal fn Values.renew(edit self, slot: u8, size: Size) -> Size {
   claim @count() == (old self).count()
   claim @total_size() == (old self).total_size() - (old self).get(slot).size + size
   claim @is_newest(slot, result, size) and @keeps(old self, slot)
+  claim @is_compact()
 
   // The old value is given up first, so that its memory can go to the new one.
   @wasted += replace(edit @spans[slot].size, 0)
+  if @is_too_large_for(@total_size() + size) { @drop_waste() }
   @reserve(size)
   start = @used
   @used += size
@@ -85,13 +118,14 @@ internal fn Values.renew(edit self, slot: u8, size: Size) -> Size {
 internal fn Values.remove(edit self, slot: u8) {
   proved require slot < @spans.size
 
-  claim @count() == (old self).count() - 1
+  claim @count() == (old self).count() - 1 and @is_compact()
   claim @total_size() == (old self).total_size() - (old self).get(slot).size
   claim every other in 0..@count() {
     @get(other) == (old self).get(if other < slot { other } else { other + 1 })
   }
 
   @wasted += @spans.remove(slot).size
+  if @is_too_large_for(@total_size()) { @drop_waste() }
 }
 
 // Fills in the room that was just made.
@@ -134,23 +168,26 @@ inline fn Values.reserve(edit self, size: Size) {
   proved require size <= 1 << 48
 
   claim @used + size + block_size <= @bytes.size and @has_values_of(old self)
+  claim @bytes.size <= max(old @bytes.size, 2 * @total_size() + size + extra_room)
 
-  if @used + size + block_size > @bytes.size { @grow(size) }
+  if not @has_room(size) { @grow(size) }
 }
 
-// Takes enough extra that a typical specimen only has to grow once.
 fn Values.grow(edit self, size: Size) {
   proved require size <= 1 << 48
 
   claim @used + size + block_size <= @bytes.size and @has_values_of(old self)
+  claim @bytes.size <= max(old @bytes.size, 2 * @total_size() + size + extra_room)
 
   if @wasted > @total_size() { @drop_waste() }
-  @bytes.grow_to(@used + size + 6 * block_size, 0)
-  @spans.reserve(12)
+  @bytes.grow_to(@used + size + extra_room, 0)
+  @spans.reserve(extra_slots)
 }
 
+fn Values.is_too_large_for(self, total: Size) -> Bool { @bytes.size > 2 * total + max_spare }
+
 fn Values.drop_waste(edit self) {
-  claim @has_values_of(old self)
+  claim @has_values_of(old self) and @bytes.size == @total_size() + block_size
 
   var kept = List<u8>()
   kept.reserve(@total_size() + 8 * block_size)
@@ -196,6 +233,8 @@ internal spec fn Values.get(self, slot: Int) -> [u8] {
   span = @spans.get(slot) else return []
   meaning.between(@bytes, span.start, span.start + span.size)
 }
+
+internal spec fn Values.is_compact(self) -> Bool { @bytes.size <= 2 * @total_size() + max_spare }
 
 // Whether the slot's value lies here, after all the others.
 internal spec fn Values.is_newest(self, slot: Int, start: Int, size: Int) -> Bool {
