@@ -85,7 +85,10 @@ to equal those that were lost, that record is whole and is given, and the next i
 Its limits are these:
 - Damage may pass by chance, about once in four billion at most.
 - Forgery isn't caught, since anyone can work out a checksum.
-- Nor is the loss of whole records, as when a catalogue is cut exactly between two.
+- **A catalogue that passes its checks may still lack sheets.** Nothing shows that whole writes are
+  gone, and the missing bytes needn't begin between two. If they run from inside one write to the
+  same place in a like one, what's left can be a whole write. So keep your own count of the sheets,
+  outside the catalogue, and compare it with `CheckedRecords(bytes).count()`.
 
 ### Appending a sheet to a file, and taking turns
 The package touches no files, so that's up to your program:
@@ -257,6 +260,10 @@ them.
 | `kept` | How many records were kept. |
 | `losses` | A `Loss` for each stretch, with its `start`, its `size`, and in `kept_before` how many records were kept before it. So the sheets beside it are the repaired catalogue's at `kept_before - 1` and `kept_before`, counting from 0. |
 | `was_needed` | Whether `CheckedRecords` would refuse something in the catalogue. Two writes that share bytes need repair, though nothing is lost. |
+
+**Repair can't say how many sheets are gone.** A loss's `size` counts the damaged bytes that are
+still there, so a small one may stand for many sheets, and sheets may be missing though `was_needed`
+is false. Compare `kept` with your own count.
 
 An undamaged catalogue comes out byte for byte. If there are bytes but no whole write, `repair`
 fails with `NothingToKeep` and leaves your output as it was, since that may be a sound unchecked

@@ -2,8 +2,8 @@
 
 import herbarium { CheckedRecords, Loss, NothingToKeep, Repair, Salvage, Specimen, repair }
 import ./samples {
-  Write, below_sea, cakile, catalogue_of, cut, far_below_sea, from_abisko, linnaea, much_damaged,
-  poa, unchecked_catalogue_of, with_false_overlap, write_holding, zeros,
+  Write, barcoded, below_sea, cakile, catalogue_of, cut, far_below_sea, from_abisko, linnaea,
+  much_damaged, poa, unchecked_catalogue_of, with_false_overlap, write_holding, zeros,
 }
 
 // Returns the report, and what was appended to an output that already held something.
@@ -75,6 +75,21 @@ test "unchecked records before a checked one are reported as a loss" {
   later = catalogue_of([from_abisko()])
   expect repaired(unchecked_catalogue_of([cakile(), linnaea(), poa()]) + later)
     == (needed(1, [Loss { start: 0, size: 143, kept_before: 0 }]), later)
+}
+
+test "sheets can be gone though no repair is needed, and a loss's size doesn't count them" {
+  sheets = List.filled_by(1000, number => {
+    var specimen = barcoded("UPS{number.zero_pad(7)}")
+    specimen.set_text(:scientific_name, "Ranunculus pygmaeus")
+    specimen
+  })
+
+  bytes = catalogue_of(sheets)
+  expect bytes.size == 65_000
+  expect repaired(bytes[..66] + bytes[66 + 4160..])
+    == (not_needed(936), catalogue_of(sheets[..1] + sheets[65..]))
+  expect repaired(bytes[..512] + bytes[512 + 4096..]).0
+    == needed(936, [Loss { start: 455, size: 64, kept_before: 7 }])
 }
 
 fn is_refused(catalogue: [u8]) -> Bool {
