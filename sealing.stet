@@ -51,8 +51,6 @@ pub proof fn shows_changed_byte(record: [u8], at: Int, byte: u8, later: [u8]) {
   if at < 8 {
     meaning.later_bytes_are_ignored(record, later)
   } else {
-    prove bytes[..8] == seal(record)
-
     // The seal's size shows that the change didn't move the record's end.
     equal_seals(found, record)
     prove found == record.with_item_at(at - 8, byte)

@@ -108,7 +108,6 @@ pub inline fn Specimen.clear(edit self) {
 
   @present = Bitmap.empty()
   @values.clear()
-  proof encoding.nothing_takes_no_room(200)
   @contents = proof_only(encoding.nothing())
 }
 
