@@ -1,4 +1,6 @@
 # Reviews
+The second review's bug and items 1, 9, 10 and 13 have since been fixed. The owner keeps the other
+items as limits, and README.md now gives item 11.
 
 ## 2027-01-06, after `correct` was added
 No bug found. Everything below was run from a separate, optimized program that adds the package.
