@@ -193,15 +193,15 @@ import local/herbarium { Salvage, Specimen, Stretch, repair }
 
 // Returns the name that it chose. A file that's already there may be some sheets' only copy.
 fn save_stretch(stretch: Stretch) -> Text {
-  var name = "stretch-{stretch.start}", number = 1
+  var suffix = "{stretch.start}", number = 1
   loop {
-    io.save_new("./{name}", stretch.bytes) catch io.Error { reason: :exists, .. } {
+    io.save_new("stretch-{suffix}", stretch.bytes) catch io.Error { reason: :exists, .. } {
       number += 1
-      name = "stretch-{stretch.start}-{number}"
+      suffix = "{stretch.start}-{number}"
       continue
     }
 
-    return name
+    return "stretch-{suffix}"
   }
 }
 
