@@ -4,7 +4,7 @@
 set -eu
 folder=$(mktemp -d)
 trap 'wait; rm -rf "$folder"' EXIT
-for source in examples/*.stet test/turns/sheets.stet; do
+for source in examples/*.stet timing/sheets.stet; do
   stet build "$source" -o "$folder/$(basename "$source" .stet)"
 done
 

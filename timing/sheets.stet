@@ -1,4 +1,4 @@
-// Writes the million sheets that turns.sh starts with, or checks what its programs made of them.
+// Writes the million sheets for test/turns.sh, or checks what its programs made of them.
 import herbarium { CheckedRecords, Specimen }
 import io
 
