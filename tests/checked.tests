@@ -1,7 +1,10 @@
 // What a caller gets back from a checked catalogue, whole or damaged.
 
-import herbarium { CheckedRecords, NotUtf8, Record, Records, Refused, Specimen, TextAttribute }
-import ./samples { Write, below_sea, cakile, catalogue_of, from_abisko, linnaea, poa }
+import herbarium { CheckedRecords, NotUtf8, Records, Refused, Specimen, TextAttribute }
+import ./samples {
+  Write, below_sea, cakile, catalogue_of, from_abisko, linnaea, poa, poa_with_bad_text,
+  write_of_stored, zeros,
+}
 
 // The bytes of each record that was given, and the reader's position when it stopped.
 data Reading { given: List<List<u8>>, stop: Stop }
@@ -69,9 +72,15 @@ test "a cut record is given if the next write makes it whole, and that one is re
 
 test "zeros neither finish a cut record nor count as one" {
   whole = catalogue_of([cakile(), linnaea()])
-  zeros = List.filled(4096, u8(0))
-  expect read_all(whole[..whole.size - 20] + zeros) == refused_after([cakile()])
-  expect read_all(whole + zeros) == refused_after([cakile(), linnaea()])
+  expect read_all(whole[..whole.size - 20] + zeros(4096)) == refused_after([cakile()])
+  expect read_all(whole + zeros(4096)) == refused_after([cakile(), linnaea()])
+}
+
+test "zeros at the end are altered if they're too few for a seal, and otherwise unmarked" {
+  (count, why) = each((7, Refused.altered), (8, Refused.unmarked))
+  bytes = catalogue_of([poa()]) + zeros(count)
+  expect read_all(bytes) == Reading { given: [poa().encode()], stop: :refused(44) }
+  expect CheckedRecords(bytes).count() fails refusal and refusal == why
 }
 
 test "a write with any one bit flipped is refused" {
@@ -132,9 +141,8 @@ test "one loop moves an unchecked catalogue across" {
 }
 
 test "a stored record is given as it was written, even with a text that isn't UTF-8" {
-  var stored = poa().encode(), bytes = List<u8>()
-  stored[try stored.find('P')] = 255
-  Record.read(stored).write_checked(edit bytes)
+  stored = poa_with_bad_text()
+  bytes = write_of_stored(stored)
   expect read_all(bytes) == Reading { given: [stored], stop: :ended(44) }
 
   record = try CheckedRecords(bytes).first()

@@ -4,7 +4,8 @@ import herbarium { CheckedRecords, NotCorrected, Record, Specimen, correct }
 import ./given { Given, at, salvage_all, salvage_knowing }
 import ./samples {
   Write, barcoded, below_sea, cakile, catalogue_of, cut, far_below_sea, from_abisko, linnaea,
-  much_damaged, poa, unchecked_catalogue_of, with_false_overlap, write_holding, zeros,
+  much_damaged, poa, poa_with_bad_text, unchecked_catalogue_of, with_false_overlap, write_holding,
+  write_of_stored, zeros,
 }
 
 fn three_sheets() -> List<u8> { catalogue_of([cakile(), linnaea(), poa()]) }
@@ -99,6 +100,25 @@ test "the expected record has to match in every byte, and in its size" {
   }
 
   expect bytes == three_sheets()
+}
+
+test "a record with a wide offset has to be expected as it's stored" {
+  usual = poa().encode()
+  wide = usual[..25] + [2, usual[26], 0] + usual[27..]
+  before = write_of_stored(wide) + catalogue_of([cakile()])
+  expect usual.size == 36 and wide.size == 37 and before.size == 98
+
+  var bytes = copy before
+  expect correct(edit bytes, 0, usual, poa()) fails :other_record
+  expect bytes == before
+  expect correct(edit bytes, 0, wide, poa()) == 44
+  expect bytes.size == 97 and bytes == catalogue_of([poa(), cakile()])
+}
+
+test "a record with a text that isn't UTF-8 can be corrected" {
+  var bytes = write_of_stored(poa_with_bad_text())
+  expect correct(edit bytes, 0, poa_with_bad_text(), poa()) == 44
+  expect bytes == catalogue_of([poa()])
 }
 
 test "beyond damage too, only the expected record is replaced" {

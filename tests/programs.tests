@@ -1,6 +1,6 @@
 // Runs README.md's programs, which examples/ holds, on a simulated machine.
 
-import herbarium { Salvage, Specimen }
+import herbarium { NothingToKeep, Salvage, Specimen }
 import server/scenarios {
   CommandResult, check_concurrent, main_host, read_file_bytes, run_command, write_file,
 }
@@ -68,6 +68,48 @@ test "a catalogue file is recovered, and then corrected" with scenarios {
     expect run(:correct) == CommandResult { stdout: "The sheet now takes bytes 97 to 142\n" }
     expect read_file_bytes("stretch-53") == damage
     expect read_file_bytes("catalogue") == catalogue_of([cakile(), poa(), corrected_sheet()])
+  })
+}
+
+test "correcting fails if no sheet has the barcode, and leaves the file" with scenarios {
+  on_machine(() => {
+    write_file("catalogue", catalogue_of([cakile()]))
+    ending = run(:correct)
+    expect ending.exit_code == 1 and ending.stderr.contains("NoSuchSheet")
+    expect bytes_of("catalogue") == catalogue_of([cakile()])
+  })
+}
+
+test "of two sheets with the barcode, just the first is corrected" with scenarios {
+  on_machine(() => {
+    write_file("catalogue", catalogue_of([barcoded("UPS1000"), barcoded("UPS1000")]))
+    expect run(:correct) == CommandResult { stdout: "The sheet now takes bytes 0 to 45\n" }
+    expect bytes_of("catalogue").size == 87
+    expect bytes_of("catalogue") == catalogue_of([corrected_sheet(), barcoded("UPS1000")])
+  })
+}
+
+test "recovering an unchecked catalogue saves it as a stretch, and then fails" with scenarios {
+  on_machine(() => {
+    unchecked = unchecked_catalogue_of([cakile(), linnaea()])
+    write_file("catalogue", unchecked)
+    ending = run(:recover)
+    expect ending.stdout.lines().has("Saved it as stretch-0")
+    expect ending.exit_code == 1 and ending.stderr.contains("{NothingToKeep {}}")
+    expect unchecked.size == 107 and bytes_of("stretch-0") == unchecked
+    expect bytes_of("catalogue") == unchecked
+  })
+}
+
+test "a sheet that's appended after a cut write is recovered" with scenarios {
+  on_machine(() => {
+    damage = cut(catalogue_of([cakile()]), 5)
+    write_file("catalogue", damage)
+    expect run(:append).exit_code == 0
+    expect run(:recover).exit_code == 0
+    expect damage.size == 48 and bytes_of("stretch-0") == damage
+    expect bytes_of("catalogue").size == 84
+    expect bytes_of("catalogue") == catalogue_of([barcoded("UPS1001"), barcoded("UPS1000")])
   })
 }
 

@@ -65,13 +65,22 @@ pub fn barcoded(barcode: Str) -> Specimen {
   specimen
 }
 
+// The record of `poa`, with a name that isn't UTF-8.
+pub fn poa_with_bad_text() -> List<u8> {
+  poa().encode().map(byte => if byte == 'P' { 255 } else { byte })
+}
+
+pub fn write_of_stored(record: [u8]) -> List<u8> {
+  var write = List<u8>()
+  Record.read(record).write_checked(edit write)
+  write
+}
+
 // The write of a stored record whose only value is these bytes, which start 35 bytes into it.
 pub fn write_holding(value: [u8]) -> List<u8> {
-  var specimen = Specimen.new(), write = List<u8>()
+  var specimen = Specimen.new()
   specimen.set_text(:remarks, "x".repeat(value.size))
-  stored = cut(specimen.encode(), value.size) + value
-  Record.read(stored).write_checked(edit write)
-  write
+  write_of_stored(cut(specimen.encode(), value.size) + value)
 }
 
 // Undamaged writes, of which the first ends with the start of one that holds the second.
