@@ -413,8 +413,8 @@ pub fn correction_changes_one_sheet(
 
   var bytes = copy catalogue
   _ = correct(edit bytes, position, expected, specimen) catch _ { return bytes == catalogue }
-  (starts, before) = salvage_all(catalogue)
-  (_, after) = salvage_all(bytes)
+  (starts, before) = salvaged_sheets(catalogue)
+  (_, after) = salvaged_sheets(bytes)
   index = starts.find(position) else return false
   proof correcting.starts_rise(catalogue, 0, 0)
   var wanted = copy before
@@ -437,14 +437,14 @@ pub fn correction_spares_the_unexpected(
 
   var bytes = copy catalogue
   _ = correct(edit bytes, position, expected, specimen) catch _ { return bytes == catalogue }
-  (_, before) = salvage_all(catalogue)
-  (_, after) = salvage_all(bytes)
+  (_, before) = salvaged_sheets(catalogue)
+  (_, after) = salvaged_sheets(bytes)
   sheet = before.get(index) else return true
   sheet == expected or after.get(index) == sheet
 }
 
 // Returns the records that salvage gives, and where their writes began.
-fn salvage_all(catalogue: [u8]) -> (List<Int>, List<List<u8>>) {
+fn salvaged_sheets(catalogue: [u8]) -> (List<Int>, List<List<u8>>) {
   spec sheets = correcting.sheets(catalogue)
 
   claim result.0 == sheets.map(sheet => sheet.start)

@@ -2,8 +2,8 @@
 
 import herbarium { CheckedRecords, NotUtf8, Records, Refused, Specimen, TextAttribute }
 import ./samples {
-  Write, below_sea, cakile, catalogue_of, from_abisko, linnaea, poa, poa_with_bad_text,
-  write_of_stored, zeros,
+  Write, below_sea, cakile, catalogue_of, cut, from_abisko, linnaea, poa, poa_with_bad_text,
+  unchecked_catalogue_of, write_of_stored, zeros,
 }
 
 // The bytes of each record that was given, and the reader's position when it stopped.
@@ -53,7 +53,7 @@ test "two catalogues end to end are one, and no bytes are an empty one" {
 test "a record that's cut anywhere is refused, though another is written after it" {
   whole = catalogue_of([cakile(), linnaea()])
   for lost in 1..catalogue_of([linnaea()]).size {
-    bytes = whole[..whole.size - lost] + catalogue_of([poa()])
+    bytes = cut(whole, lost) + catalogue_of([poa()])
     expect read_all(bytes) == refused_after([cakile()])
   }
 }
@@ -61,18 +61,18 @@ test "a record that's cut anywhere is refused, though another is written after i
 test "a cut record doesn't swallow a later one that just fills the gap" {
   whole = catalogue_of([cakile(), from_abisko()])
   later = catalogue_of([poa()])
-  expect read_all(whole[..whole.size - later.size] + later) == refused_after([cakile()])
+  expect read_all(cut(whole, later.size) + later) == refused_after([cakile()])
 }
 
 test "a cut record is given if the next write makes it whole, and that one is refused" {
   whole = catalogue_of([cakile(), below_sea()])
-  bytes = whole[..whole.size - 1] + catalogue_of([poa()])
+  bytes = cut(whole, 1) + catalogue_of([poa()])
   expect read_all(bytes) == refused_after([cakile(), below_sea()])
 }
 
 test "zeros neither finish a cut record nor count as one" {
   whole = catalogue_of([cakile(), linnaea()])
-  expect read_all(whole[..whole.size - 20] + zeros(4096)) == refused_after([cakile()])
+  expect read_all(cut(whole, 20) + zeros(4096)) == refused_after([cakile()])
   expect read_all(whole + zeros(4096)) == refused_after([cakile(), linnaea()])
 }
 
@@ -97,12 +97,11 @@ test "records are checked on both sides of the largest size that a seal holds" {
   whole = catalogue_of([large])
   later = catalogue_of([poa()])
   expect read_all(whole + later).given == [large.encode(), poa().encode()]
-  expect read_all(whole[..whole.size - 1] + later) == refused_after([])
+  expect read_all(cut(whole, 1) + later) == refused_after([])
 }
 
 test "an unchecked catalogue is refused at its start, and its own reader still takes it" {
-  var bytes = List<u8>()
-  for specimen in [cakile(), linnaea(), poa()] { specimen.write(edit bytes) }
+  bytes = unchecked_catalogue_of([cakile(), linnaea(), poa()])
   expect bytes.size == 143 and Records(bytes).count() == 3
   expect read_all(bytes) == refused_after([])
   expect CheckedRecords(bytes).count() fails :unmarked
@@ -134,7 +133,7 @@ test "a refusal says what's wrong in plain words" {
 
 test "one loop moves an unchecked catalogue across" {
   specimens = [cakile(), linnaea(), poa()]
-  unchecked = specimens.flat_map(specimen => specimen.encode())
+  unchecked = unchecked_catalogue_of(specimens)
   var checked = List<u8>()
   for record in Records(unchecked) { record.write_checked(edit checked) }
   expect checked == catalogue_of(specimens)

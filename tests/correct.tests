@@ -1,20 +1,14 @@
 // What a caller gets from correcting one sheet of a checked catalogue.
 
 import herbarium { CheckedRecords, NotCorrected, Record, Specimen, correct }
-import ./given { Given, at, salvage_all, salvage_knowing }
+import ./given { at, salvage_all, salvage_knowing, sheets_among }
 import ./samples {
-  Write, barcoded, below_sea, cakile, catalogue_of, cut, far_below_sea, from_abisko, linnaea,
-  much_damaged, poa, poa_with_bad_text, unchecked_catalogue_of, with_false_overlap, write_holding,
-  write_of_stored, zeros,
+  Write, barcoded, below_sea, cakile, catalogue_of, completed_by_poa, cut, far_below_sea,
+  from_abisko, linnaea, linnaea_at, much_damaged, poa, poa_with_bad_text, unchecked_catalogue_of,
+  with_false_overlap, write_holding, write_of_stored, zeros,
 }
 
 fn three_sheets() -> List<u8> { catalogue_of([cakile(), linnaea(), poa()]) }
-
-fn linnaea_at(elevation: Int) -> Specimen {
-  var specimen = linnaea()
-  specimen.set_number(:elevation_m, elevation)
-  specimen
-}
 
 // Expects the record of any whole write at the position, even one that salvage doesn't give.
 fn correct_as_read(edit catalogue: List<u8>, position: Int, specimen: Specimen) -> Size {
@@ -132,7 +126,7 @@ test "beyond damage too, only the expected record is replaced" {
 }
 
 test "another record is refused as that, even where the write would be entangled" {
-  var bytes = cut(catalogue_of([linnaea_at(0x24fdfe)]), 3) + catalogue_of([cakile()])
+  var bytes = cut(catalogue_of([completed_by_poa()]), 3) + catalogue_of([cakile()])
   expect correct(edit bytes, 68, cakile().encode(), poa()) fails :entangled
   expect correct(edit bytes, 68, linnaea().encode(), poa()) fails :other_record
 }
@@ -208,13 +202,12 @@ test "a correction is refused if a cut record would take in its write" {
 }
 
 test "a correction is refused if its write would make a damaged one whole" {
-  // This elevation is stored as the first three bytes of a write of 44.
-  before = cut(catalogue_of([linnaea_at(0x24fdfe)]), 3) + catalogue_of([cakile()])
+  before = cut(catalogue_of([completed_by_poa()]), 3) + catalogue_of([cakile()])
   expect_refused(before, 68, poa(), :entangled)
 
-  // And this one ends with the byte that the next write has lost.
+  // This specimen ends with the byte that the next write has lost.
   after = catalogue_of([cakile()]) + catalogue_of([poa()])[1..]
-  expect_refused(after, 0, linnaea_at(-300), :entangled)
+  expect_refused(after, 0, below_sea(), :entangled)
 }
 
 test "a cut record that the next write made whole is corrected, and that write keeps its bytes" {
@@ -233,18 +226,14 @@ test "a write that made a cut record whole is corrected, and that record stays w
 }
 
 test "a correction is refused if it would spoil a cut record that the old write made whole" {
-  var bytes = cut(catalogue_of([linnaea_at(0x24fdfe)]), 3) + catalogue_of([poa()])
+  var bytes = cut(catalogue_of([completed_by_poa()]), 3) + catalogue_of([poa()])
   expect_refused(bytes, 68, cakile(), :entangled)
 
   // A write of the same size begins with the same three bytes.
   var renamed = Specimen.new()
   renamed.set_text(:scientific_name, "Poa media")
   expect correct_as_read(edit bytes, 68, renamed) == 112
-  expect salvage_all(bytes) == [at(0, linnaea_at(0x24fdfe)), at(68, renamed)]
-}
-
-fn sheets_among(given: [Given]) -> List<(Int, List<u8>)> {
-  given.filter_map(piece => if piece is :record(start, record) { (start, record) } else { none })
+  expect salvage_all(bytes) == [at(0, completed_by_poa()), at(68, renamed)]
 }
 
 // Corrects each sheet in turn, and judges the answer by a salvage that's told what was written. A
@@ -283,7 +272,7 @@ test "whatever befell the writes, a correction changes just its own sheet" (
 
 // Generated writes seldom make each other whole, so this tries all the ways that three can.
 test "among any three writes that may complete each other, a correction changes just its sheet" {
-  specimens = [poa(), below_sea(), linnaea_at(0x24fdfe)]
+  specimens = [poa(), below_sea(), completed_by_poa()]
   pieces = specimens.flat_map(specimen => {
     write = catalogue_of([specimen])
     [copy write[1..], cut(write, 3), cut(write, 1), write]

@@ -1,6 +1,6 @@
 // What salvage gives, and what it should give, in a form that tests can compare.
 
-import herbarium { CheckedRecords, Refused, Salvage, Specimen }
+import herbarium { CheckedRecords, Loss, Refused, Salvage, Specimen }
 import ./samples { catalogue_of }
 
 // A record's start and its own bytes, or a stretch's start, size and refusal.
@@ -21,6 +21,21 @@ pub fn salvage_all(catalogue: [u8]) -> List<Given> {
   }
 
   given
+}
+
+pub fn sheets_among(given: [Given]) -> List<(Int, List<u8>)> {
+  given.filter_map(piece => if piece is :record(start, record) { (start, record) } else { none })
+}
+
+// Each stretch, as a repair should report it.
+pub fn losses_among(given: [Given]) -> List<Loss> {
+  var losses = List<Loss>()
+  for index, piece in given {
+    :stretch(start, size, _) = piece else continue
+    losses.push(Loss { start, size, kept_before: index - losses.size })
+  }
+
+  losses
 }
 
 // A salvage that's told what was written needs to know nothing of the format. It gives a specimen

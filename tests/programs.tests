@@ -1,6 +1,6 @@
 // Runs README.md's programs, which examples/ holds, on a simulated machine.
 
-import herbarium { NothingToKeep, Salvage, Specimen }
+import herbarium { NothingToKeep, Specimen }
 import server/scenarios {
   CommandResult, check_concurrent, main_host, read_file_bytes, run_command, write_file,
 }
@@ -8,6 +8,7 @@ import tasks
 import ../examples/append
 import ../examples/correct
 import ../examples/recover
+import ./given { losses_among, salvage_all, sheets_among }
 import ./samples {
   barcoded, cakile, catalogue_of, cut, from_abisko, linnaea, poa, unchecked_catalogue_of, zeros,
 }
@@ -145,9 +146,7 @@ type Place = Int where 0 <= it <= 3
 type Rounds = List<(Damage, Damage)> where it.size <= 6
 
 fn stretches_of(catalogue: [u8]) -> List<List<u8>> {
-  Salvage(catalogue).filter_map(salvaged => {
-    if salvaged is :stretch(stretch) { copy stretch.bytes } else { none }
-  })
+  losses_among(salvage_all(catalogue)).map(loss => copy catalogue[loss.start..][..loss.size])
 }
 
 test "however often it's damaged and recovered, each stretch stays under the name it was given" (
@@ -215,9 +214,8 @@ test "correcting or recovering fails if there's no catalogue, and starts none" w
 }
 
 fn count_in_file(specimen: Specimen) -> Int {
-  catalogue = bytes_of("catalogue")
   wanted = specimen.encode()
-  Salvage(catalogue).list().count(found => found is :record(_, record) and record.bytes == wanted)
+  sheets_among(salvage_all(bytes_of("catalogue"))).count(sheet => sheet.1 == wanted)
 }
 
 test "whatever fails while all three run, no sheet is lost and none is kept waiting"

@@ -1,6 +1,7 @@
 // What a caller gets from repairing a checked catalogue.
 
-import herbarium { CheckedRecords, Loss, NothingToKeep, Repair, Salvage, Specimen, repair }
+import herbarium { CheckedRecords, Loss, NothingToKeep, Repair, Specimen, repair }
+import ./given { losses_among, salvage_all, sheets_among }
 import ./samples {
   Write, barcoded, below_sea, cakile, catalogue_of, cut, far_below_sea, from_abisko, linnaea,
   much_damaged, poa, unchecked_catalogue_of, with_false_overlap, write_holding, zeros,
@@ -101,20 +102,9 @@ test "whatever befell the writes, repair keeps and reports just what salvage giv
   writes: List<Write>,
 ) {
   bytes = writes.flat_map(write => write.stored())
-  var records = List<List<u8>>(), losses = List<Loss>()
-  for salvaged in Salvage(bytes) {
-    match salvaged {
-      :record(_, record) => records.push(copy record.bytes)
-      :stretch(stretch) => {
-        losses.push(Loss {
-          start: stretch.start,
-          size: stretch.bytes.size,
-          kept_before: records.size,
-        })
-      }
-    }
-  }
-
+  salvaged = salvage_all(bytes)
+  records = sheets_among(salvaged).map(sheet => sheet.1)
+  losses = losses_among(salvaged)
   if records.is_empty() and not bytes.is_empty() {
     expect repaired(bytes) fails NothingToKeep {}
     return

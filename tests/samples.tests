@@ -9,7 +9,9 @@ pub fn catalogue_of(specimens: [Specimen]) -> List<u8> {
 }
 
 pub fn unchecked_catalogue_of(specimens: [Specimen]) -> List<u8> {
-  specimens.flat_map(specimen => specimen.encode())
+  var catalogue = List<u8>()
+  for specimen in specimens { specimen.write(edit catalogue) }
+  catalogue
 }
 
 pub fn cut(bytes: [u8], lost: Size) -> List<u8> { copy bytes[..bytes.size - lost] }
@@ -32,19 +34,21 @@ pub fn linnaea() -> Specimen {
   specimen
 }
 
-// The same, but its last byte is the first of any write.
-pub fn below_sea() -> Specimen {
+pub fn linnaea_at(elevation: Int) -> Specimen {
   var specimen = linnaea()
-  specimen.set_number(:elevation_m, -300)
+  specimen.set_number(:elevation_m, elevation)
   specimen
 }
 
-// The same, but its last two bytes are the first two of any write.
-pub fn far_below_sea() -> Specimen {
-  var specimen = linnaea()
-  specimen.set_number(:elevation_m, -514)
-  specimen
-}
+// Its last byte is the first of any write.
+pub fn below_sea() -> Specimen { linnaea_at(-300) }
+
+// Its last two bytes are the first two of any write.
+pub fn far_below_sea() -> Specimen { linnaea_at(-514) }
+
+// Its last three bytes are FE FD 24, which are a seal's mark and the size 36. So if they're cut
+// off, the write of `poa` makes it whole again, but that of `cakile` doesn't.
+pub fn completed_by_poa() -> Specimen { linnaea_at(0x24fdfe) }
 
 pub fn poa() -> Specimen {
   var specimen = Specimen.new()

@@ -89,7 +89,7 @@ fn built_to_be_slow(size: Size) -> List<u8> {
   bytes
 }
 
-fn salvage_all(catalogue: [u8]) -> List<Piece> {
+fn pieces_of(catalogue: [u8]) -> List<Piece> {
   Salvage(catalogue).map(salvaged => match salvaged {
     :record(start, _) => Piece.record(start)
     :stretch(stretch) => Piece.stretch(stretch.start, stretch.bytes.size, stretch.refusal)
@@ -108,7 +108,7 @@ fn timed<T, E>(job: Str, work: fn() -> T fails E) -> T fails E | TooSlow {
 fn Trial.run(self, name: Str) {
   Console.print("{name}: {@bytes.size} bytes")
   count = timed("  salvage", () => Salvage(@bytes).count())
-  if count != @pieces.size or salvage_all(@bytes) != @pieces {
+  if count != @pieces.size or pieces_of(@bytes) != @pieces {
     fail WrongAnswer { job: "salvage {name}" }
   }
 
