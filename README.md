@@ -311,7 +311,7 @@ layout.stet has the details. An unchecked catalogue is just its records end to e
 a seal of 8 bytes before each, with a mark, the record's size and its CRC-32, as seal.stet describes.
 
 ## Speed
-test/spreadsheet.stet times a million specimens of 6 to 12 attributes each, which take 163 MB in a
+timing/spreadsheet.stet times a million specimens of 6 to 12 attributes each, which take 163 MB in a
 checked catalogue and 155 MB in an unchecked one. These are its best times on one core:
 
 | Job | Checked | Unchecked |
@@ -322,7 +322,7 @@ checked catalogue and 155 MB in an unchecked one. These are its best times on on
 | Read out every value, by `texts()` and `numbers()` | 102 ms | 73 ms |
 | Write them anew, with one in seven corrected | 103 ms | 55 ms |
 
-To time it yourself: `stet build test/spreadsheet.stet -o tmp/spreadsheet && tmp/spreadsheet 10`.
+To time it yourself: `stet build timing/spreadsheet.stet -o tmp/spreadsheet && tmp/spreadsheet 10`.
 The time that it prints for queries is for ten of them.
 Asking each record for all 200 attributes takes four times as long as listing the ones that it has.
 Checking is quickest for a record with up to 16 attributes and under 64 KB of values.

@@ -1,28 +1,28 @@
 // Corrects three sheets among a million, checks the bytes, and prints how long each step took. It
 // does that in a sound catalogue, and again in one that begins with damage.
 import herbarium { Record, Salvage, Specimen, correct }
+import ./helpers/jobs { WrongAnswer, check_answer, timed }
+import ./helpers/sheets { barcode_of, for_each_sheet, sheet_count }
 
-const specimen_count = 1_000_000
-const seen_numbers = [1, 500_000, specimen_count]
+const seen_numbers = [1, 500_000, sheet_count]
 
 // Three corrections take under a second.
 const time_limit = 10s
 
-data WrongAnswer { job: Text }
-data TooSlow { job: Text }
+fn marked_seen(take specimen: Specimen) -> Specimen {
+  specimen.set_text(:remarks, "Seen 2027")
+  specimen
+}
 
 fn catalogue_after(damage: [u8], seen: [Int]) -> List<u8> {
-  var catalogue = copy damage, specimen = Specimen.new()
-  specimen.set_text(:scientific_name, "Linnaea borealis")
-  specimen.set_text(:collector, "Carl von Linné")
-  specimen.set_text(:locality, "Birch wood above the lake, 2 km north of Abisko")
-  specimen.set_number(:elevation_m, 640)
-  for number in 1..=specimen_count {
-    specimen.set_text(:barcode, "UPS{number}")
-    if seen.has(number) { specimen.set_text(:remarks, "Seen 2027") }
-    specimen.write_checked(edit catalogue)
-    specimen.remove_text(:remarks)
-  }
+  var catalogue = copy damage
+  for_each_sheet((number, specimen) => {
+    if seen.has(number) {
+      marked_seen(specimen).write_checked(edit catalogue)
+    } else {
+      specimen.write_checked(edit catalogue)
+    }
+  })
 
   catalogue
 }
@@ -44,28 +44,21 @@ fn find_sheet(catalogue: [u8], barcode: Str) -> (Size, List<u8>, Specimen) {
   fail WrongAnswer { job: "find {barcode}" }
 }
 
-fn timed<T, E>(job: Str, work: fn() -> T fails E) -> T fails E {
-  start = Clock.monotonic()
-  answer = work()
-  Console.print("  {job}: {(Clock.monotonic() - start).ms()} ms")
-  answer
+fn correct_each(edit catalogue: List<u8>) {
+  for number in seen_numbers {
+    (position, as_read, found) =
+      timed("  find sheet {number}", () => find_sheet(catalogue, barcode_of(number)))
+    specimen = marked_seen(found)
+    end = timed("  correct it", () => correct(edit catalogue, position, as_read, specimen))
+    check_answer("correct sheet {number}", end == position + 8 + specimen.encode().size)
+  }
 }
 
 fn run(name: Str, damage: [u8]) {
   var catalogue = catalogue_after(damage, [])
   Console.print("{name}: {catalogue.size} bytes")
-  start = Clock.monotonic()
-  for number in seen_numbers {
-    (position, as_read, found) =
-      timed("find sheet {number}", () => find_sheet(catalogue, "UPS{number}"))
-    var specimen = copy found
-    specimen.set_text(:remarks, "Seen 2027")
-    end = timed("correct it", () => correct(edit catalogue, position, as_read, specimen))
-    if end != position + 8 + specimen.encode().size { fail WrongAnswer { job: name } }
-  }
-
-  if Clock.monotonic() - start > time_limit { fail TooSlow { job: name } }
-  if catalogue != catalogue_after(damage, seen_numbers) { fail WrongAnswer { job: name } }
+  timed("  all three", () => correct_each(edit catalogue), time_limit)
+  check_answer(name, catalogue == catalogue_after(damage, seen_numbers))
 }
 
 fn main() {

@@ -2,15 +2,13 @@
 // took. The argument is how many megabytes to try of bytes that are built to be slow.
 import herbarium { CheckedRecords, Loss, Refused, Repair, Salvage, Specimen, repair }
 import random
+import ./helpers/jobs { check_answer, timed }
+import ./helpers/sheets { for_each_sheet }
 
-const specimen_count = 1_000_000
 const junk_size = 100_000_000
 
 // Each job takes under two seconds. One that went back over the bytes would take hours.
 const time_limit = 30s
-
-data WrongAnswer { job: Text }
-data TooSlow { job: Text }
 
 type Piece = record(Int) | stretch(Int, Int, Refused)
 
@@ -42,13 +40,8 @@ fn write_of(specimen: Specimen) -> List<u8> {
 }
 
 fn every_thousandth_flipped() -> Trial {
-  var trial = Trial {}, specimen = Specimen.new()
-  specimen.set_text(:scientific_name, "Linnaea borealis")
-  specimen.set_text(:collector, "Carl von Linné")
-  specimen.set_text(:locality, "Birch wood above the lake, 2 km north of Abisko")
-  specimen.set_number(:elevation_m, 640)
-  for number in 1..=specimen_count {
-    specimen.set_text(:barcode, "UPS{number}")
+  var trial = Trial {}
+  for_each_sheet((number, specimen) => {
     var write = write_of(specimen)
     if number % 1000 == 0 {
       write[write.size - 1] ^= 1
@@ -56,7 +49,7 @@ fn every_thousandth_flipped() -> Trial {
     } else {
       trial.add_whole(write)
     }
-  }
+  })
 
   trial
 }
@@ -96,27 +89,17 @@ fn pieces_of(catalogue: [u8]) -> List<Piece> {
   })
 }
 
-fn timed<T, E>(job: Str, work: fn() -> T fails E) -> T fails E | TooSlow {
-  start = Clock.monotonic()
-  answer = work()
-  took = Clock.monotonic() - start
-  Console.print("{job}: {took.ms()} ms")
-  if took > time_limit { fail TooSlow { job } }
-  answer
-}
-
 fn Trial.run(self, name: Str) {
   Console.print("{name}: {@bytes.size} bytes")
-  count = timed("  salvage", () => Salvage(@bytes).count())
-  if count != @pieces.size or pieces_of(@bytes) != @pieces {
-    fail WrongAnswer { job: "salvage {name}" }
-  }
+  count = timed("  salvage", () => Salvage(@bytes).count(), time_limit)
+  check_answer("salvage {name}", count == @pieces.size and pieces_of(@bytes) == @pieces)
 
   var output = List<u8>()
-  report = timed("  repair", () => repair(@bytes, edit output))
-  if report != @report or output != @repaired or CheckedRecords(output).count() != report.kept {
-    fail WrongAnswer { job: "repair {name}" }
-  }
+  report = timed("  repair", () => repair(@bytes, edit output), time_limit)
+  check_answer(
+    "repair {name}",
+    report == @report and output == @repaired and CheckedRecords(output).count() == report.kept,
+  )
 }
 
 fn main() {

@@ -2,6 +2,7 @@
 // that were kept as they were made, and prints how long each part took.
 import herbarium { NumberAttribute, Record, Records, Specimen, TextAttribute }
 import random
+import ./helpers/jobs { check_answer, timed }
 
 const specimen_count = 1_000_000
 const genera: List<Text> = ["Carex", "Poa", "Salix", "Rubus", "Hieracium", "Ranunculus", "Viola"]
@@ -14,8 +15,6 @@ data Willows { count: Int = 0, total_elevation: Int = 0 }
 data Totals { values: Int = 0, weighted_sum: Int = 0 }
 
 data Catalogue { bytes: List<u8> = [], willows: Willows = Willows {}, totals: Totals = Totals {} }
-
-data WrongAnswer { query: Text }
 
 fn Willows.add(edit self, elevation: Int) {
   @count += 1
@@ -94,24 +93,16 @@ fn find_totals(bytes: [u8]) -> Totals {
   totals
 }
 
-fn timed<T, E>(label: Str, work: fn() -> T fails E) -> T fails E {
-  start = Clock.monotonic()
-  answer = work()
-  Console.print("{label}: {(Clock.monotonic() - start).ms()} ms")
-  answer
-}
-
 fn main() {
   Catalogue { bytes, willows, totals } = timed("make up and encode", () => made_up_catalogue())
   Console.print("{specimen_count} specimens have {totals.values} values in {bytes.size} bytes")
 
   count = timed("check every record", () => Records(bytes).count())
-  if count != specimen_count { fail WrongAnswer { query: "count" } }
+  check_answer("count", count == specimen_count)
 
   found = timed("query by genus and elevation", () => find_willows(bytes))
-  if found != willows or found.count == 0 { fail WrongAnswer { query: "willows" } }
+  check_answer("willows", found == willows and found.count > 0)
 
-  if timed("ask each for all 200 attributes", () => find_totals(bytes)) != totals {
-    fail WrongAnswer { query: "totals" }
-  }
+  found_totals = timed("ask each for all 200 attributes", () => find_totals(bytes))
+  check_answer("totals", found_totals == totals)
 }

@@ -1,9 +1,10 @@
 // Times the life of a catalogue of a million specimens that come from a spreadsheet. Each round
 // encodes it, checks it, queries it ten times, reads it out in full and writes it anew with some
-// corrections. Every answer is checked against the spreadsheet. The argument is how many rounds
+// changes. Every answer is checked against the spreadsheet. The argument is how many rounds
 // it runs for each kind of catalogue.
 import herbarium { CheckedRecords, NumberAttribute, Record, Records, Specimen, TextAttribute }
 import random
+import ./helpers/jobs { check_answer, measure }
 
 // The rows are used 20 times over, so that the memory that's measured is mostly the catalogue's.
 const row_count = 50_000
@@ -44,8 +45,6 @@ data Row {
   coordinates: (Int, Int)?,
   notes: Text?,
 }
-
-data WrongAnswer { part: Text }
 
 type Kind = checked | unchecked
 data Catalogue { kind: Kind, bytes: List<u8> = [] }
@@ -214,26 +213,26 @@ fn fill_from(record: Record, edit specimen: Specimen) {
   for (attribute, number) in record.numbers() { specimen.set_number(attribute, number) }
 }
 
-// Gives every seventh specimen another collector.
-fn correct(catalogue: Catalogue) -> Catalogue {
-  var corrected = Catalogue { kind: catalogue.kind }, specimen = Specimen.new(), index = 0
+// Writes the catalogue anew, with another collector for every seventh specimen.
+fn rewrite(catalogue: Catalogue) -> Catalogue {
+  var rewritten = Catalogue { kind: catalogue.kind }, specimen = Specimen.new(), index = 0
   catalogue.for_each(record => {
     if index % 7 == 0 {
       fill_from(record, edit specimen)
       specimen.set_text(:collector, "Asa Gray")
-      corrected.add_specimen(specimen)
+      rewritten.add_specimen(specimen)
     } else {
-      corrected.add_record(record)
+      rewritten.add_record(record)
     }
 
     index += 1
   })
 
-  corrected
+  rewritten
 }
 
-// How much the corrections add to what `read_out` returns.
-fn correction_total(rows: [Row]) -> Int {
+// How much the new collectors add to what `read_out` returns.
+fn added_by_rewrite(rows: [Row]) -> Int {
   var total = 0
   for index in 0..repeats * rows.size by 7 {
     total += "Asa Gray".size - rows[index % rows.size].collector.size
@@ -243,10 +242,9 @@ fn correction_total(rows: [Row]) -> Int {
 }
 
 // Keeps the best time of each part, since the others have more of the machine's noise in them.
-fn timed<T, E>(edit best: Map<Text, Duration>, part: Str, work: fn() -> T fails E) -> T fails E {
-  start = Clock.monotonic()
-  answer = work()
-  took = Clock.monotonic() - start
+fn keep_best<T, E>(edit best: Map<Text, Duration>, part: Str, work: fn() -> T fails E) -> T
+    fails E {
+  (answer, took) = measure(work)
   best[part] = min(took, best.get(part) else took)
   answer
 }
@@ -257,25 +255,15 @@ fn time_rounds(rows: [Row], kind: Kind, rounds: Int) {
   total = repeats * rows.sum(row => row.total())
 
   for round in 0..rounds {
-    catalogue = timed(edit best, "encode", () => encode(rows, kind))
-    if timed(edit best, "check", () => count_all(catalogue)) != repeats * row_count {
-      fail WrongAnswer { part: "check" }
-    }
+    catalogue = keep_best(edit best, "encode", () => encode(rows, kind))
+    count = keep_best(edit best, "check", () => count_all(catalogue))
+    check_answer("check", count == repeats * row_count)
+    check_answer("query", keep_best(edit best, "query", () => query(catalogue)) == counts)
+    check_answer("read out", keep_best(edit best, "read out", () => read_out(catalogue)) == total)
 
-    if timed(edit best, "query", () => query(catalogue)) != counts {
-      fail WrongAnswer { part: "query" }
-    }
-
-    if timed(edit best, "read out", () => read_out(catalogue)) != total {
-      fail WrongAnswer { part: "read out" }
-    }
-
-    corrected = timed(edit best, "correct", () => correct(catalogue))
+    rewritten = keep_best(edit best, "rewrite", () => rewrite(catalogue))
     if round == 0 {
-      if read_out(corrected) != total + correction_total(rows) {
-        fail WrongAnswer { part: "correct" }
-      }
-
+      check_answer("rewrite", read_out(rewritten) == total + added_by_rewrite(rows))
       Console.print("{repeats * row_count} specimens in {catalogue.bytes.size} bytes, {kind}")
     }
   }
