@@ -356,16 +356,16 @@ memory goes by what the specimen holds when it's copied, however long a text it 
 
 ## What's proved
 The claims rest on five plain statements of the format, which share no code with the package:
-meaning.stet says what some bytes mean, encoding.stet says which bytes a specimen is written as,
-sealing.stet says what a checked catalogue adds, salvaging.stet says what salvage finds in one, and
-correcting.stet says what a correction does to one.
+spec/record_spec.stet says what some bytes mean, spec/specimen_spec.stet says which bytes a specimen is written as,
+spec/seal_spec.stet says what a checked catalogue adds, spec/salvage_spec.stet says what salvage finds in one, and
+spec/correction_spec.stet says what a correction does to one.
 
 **Writing and reading back.** These hold for any attributes and any size. proved.stet states most of
 them by making the real calls.
 - After any series of setting, removing and clearing, a specimen's record is accepted, and each
   attribute reads back as it was last set, even if that's empty or zero. It's missing exactly when it
   was never set, or has been removed or cleared since. Changing one never changes another.
-- `encode` and `write` give exactly the bytes that encoding.stet states, which depend only on the
+- `encode` and `write` give exactly the bytes that spec/specimen_spec.stet states, which depend only on the
   attributes' final values. `write` leaves what's already in the output.
 - A record has 26 bytes, and an offset and a value for each attribute that's present. So a missing
   one costs only its bit. Offsets and numbers take the fewest bytes that hold them.

@@ -1,7 +1,7 @@
 // The presence bitmap that begins a record, with one bit for each attribute.
 
 import ./attributes { Bit, attribute_count, first_number_bit }
-import ./meaning
+import ./spec/record_spec
 
 // How many bytes a stored bitmap takes.
 internal const stored_size = attribute_count / 8
@@ -20,7 +20,7 @@ internal fn Bitmap.load(bytes: [u8]) -> Bitmap {
 internal fn Bitmap.store(self, edit bytes: [u8]) {
   require bytes.size >= stored_size
 
-  claim every bit in 0..200 { meaning.is_set(bytes, bit) == @has(bit) } by {
+  claim every bit in 0..200 { record_spec.is_set(bytes, bit) == @has(bit) } by {
     // The stored bytes load as this same bitmap. Without this, the proof takes a long search.
     has_stored_bit(bytes, bit)
   }
@@ -129,9 +129,11 @@ internal spec fn BitQueue.holds_just(self, bitmap: Bitmap, from: Int, limit: Int
 internal proof fn counts_stored_bits(bytes: [u8], bit: Bit) {
   require stored_size <= bytes.size <= Size.max_items()
 
-  claim Bitmap.load(bytes).has(bit) == meaning.is_set(bytes, bit)
-  claim Bitmap.load(bytes).count_before(bit) == meaning.set_below(bytes, bit)
-  claim if bit == 199 { Bitmap.load(bytes).count() == meaning.set_below(bytes, 200) }
+  claim Bitmap.load(bytes).has(bit) == record_spec.is_set(bytes, bit)
+  claim Bitmap.load(bytes).count_before(bit) == record_spec.set_below(bytes, bit)
+  claim if bit == 199 {
+    Bitmap.load(bytes).count() == record_spec.set_below(bytes, 200)
+  }
 
   has_stored_bit(bytes, bit)
   one_more_counted(Bitmap.load(bytes), bit)
@@ -173,7 +175,7 @@ spec fn count_words(bitmap: Bitmap, n: Int) -> Int {
 proof fn has_stored_bit(bytes: [u8], bit: Bit) {
   require stored_size <= bytes.size <= Size.max_items()
 
-  claim Bitmap.load(bytes).has(bit) == meaning.is_set(bytes, bit) by { cases bit / 8 }
+  claim Bitmap.load(bytes).has(bit) == record_spec.is_set(bytes, bit) by { cases bit / 8 }
 }
 
 proof fn one_more_bit(word: u64, n: Int) {

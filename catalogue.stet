@@ -4,7 +4,7 @@
 
 must not panic
 
-import ./meaning
+import ./spec/record_spec
 import ./record { Damaged, Record }
 
 const prefetch_distance = 4096
@@ -27,10 +27,10 @@ pub Records is Iterator {
     spec rest = (old @bytes)[old @position..]
 
     claim @bytes == old @bytes
-    claim fails == (rest.size > 0 and not meaning.begins_with_record(rest))
+    claim fails == (rest.size > 0 and not record_spec.begins_with_record(rest))
     claim if succeeds { (result is none) == (rest.size == 0) }
     claim if succeeds and result is some(given) {
-      given.bytes == rest[..meaning.record_size(rest)]
+      given.bytes == rest[..record_spec.record_size(rest)]
         and @position == old @position + given.bytes.size
     } else {
       @position == old @position

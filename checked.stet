@@ -5,7 +5,7 @@ must not panic
 
 import ./record { Record }
 import ./seal
-import ./sealing
+import ./spec/seal_spec
 
 // Why a checked catalogue gave no record. A cut with more after it looks like any other change, so
 // `altered` stands for both.
@@ -38,10 +38,10 @@ pub CheckedRecords is Iterator {
     spec rest = (old @bytes)[old @position..]
 
     claim @bytes == old @bytes
-    claim fails == (rest.size > 0 and not sealing.begins_sealed(rest))
+    claim fails == (rest.size > 0 and not seal_spec.begins_sealed(rest))
     claim if succeeds { (result is none) == (rest.size == 0) }
     claim if succeeds and result is some(given) {
-      given.bytes == sealing.first_record(rest)
+      given.bytes == seal_spec.first_record(rest)
         and @position == old @position + 8 + given.bytes.size
     } else {
       @position == old @position
@@ -59,8 +59,8 @@ pub CheckedRecords is Iterator {
 
 // Returns the record after the seal that the bytes begin with, if that's its seal.
 internal inline fn unseal_first(bytes: [u8]) -> Record fails Refused {
-  claim succeeds == sealing.begins_sealed(bytes)
-  claim if succeeds { result.bytes == sealing.first_record(bytes) }
+  claim succeeds == seal_spec.begins_sealed(bytes)
+  claim if succeeds { result.bytes == seal_spec.first_record(bytes) }
 
   if bytes.size < seal.size { fail :altered }
   if not bytes.starts_with(seal.mark) { fail :unmarked }

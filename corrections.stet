@@ -2,12 +2,12 @@
 
 must not panic
 
-import ./correcting
-import ./encoding
+import ./spec/correction_spec
+import ./spec/specimen_spec
 import ./record { Record }
 import ./salvage { Salvage }
-import ./salvaging
-import ./sealing
+import ./spec/salvage_spec
+import ./spec/seal_spec
 import ./specimen { Specimen }
 
 // Why a correction was refused.
@@ -39,13 +39,18 @@ internal fn correct(
   expected: [u8],
   specimen: Specimen,
 ) -> Size fails NotCorrected {
-  spec record = encoding.record(specimen.contents)
-  spec is_expected = salvaging.record_at(old catalogue, position) == expected
+  spec record = specimen_spec.record(specimen.contents)
+  spec is_expected = salvage_spec.record_at(old catalogue, position) == expected
 
-  claim succeeds == (is_expected and correcting.is_possible(old catalogue, position, record))
+  claim succeeds == (is_expected and correction_spec.is_possible(old catalogue, position, record))
   claim catalogue
-    == if succeeds { correcting.spliced(old catalogue, position, record) } else { old catalogue }
-  claim if succeeds { result == position + sealing.sealed(record).size }
+    == if succeeds {
+      correction_spec.spliced(old catalogue, position, record)
+    } else {
+      old catalogue
+    }
+
+  claim if succeeds { result == position + seal_spec.sealed(record).size }
   claim terminates
 
   if not (0 <= position < catalogue.size) { fail :outside }
@@ -54,16 +59,16 @@ internal fn correct(
   var write = List<u8>()
   specimen.write_checked(edit write)
   new_end = position + write.size
-  proof encoding.reads_back(specimen.contents)
+  proof specimen_spec.reads_back(specimen.contents)
 
   if is_clear {
-    proof correcting.clear_is_possible(catalogue, position, record)
+    proof correction_spec.clear_is_possible(catalogue, position, record)
     catalogue.replace_range(position, end, write)
   } else {
     // The new write's bytes could complete a damaged write, or spoil one that the old bytes
     // completed. So it's tried on a copy first.
     corrected = catalogue[..position] + write + catalogue[end..]
-    proof sealing.is_found(record, catalogue[end..])
+    proof seal_spec.is_found(record, catalogue[end..])
     if not keeps_the_others(catalogue, corrected, position) { fail :entangled }
     catalogue = corrected
   }
@@ -74,20 +79,20 @@ internal fn correct(
 // Returns none unless salvage gives a record at this position. That takes a walk from the start,
 // since a record's values can spell a whole write, which isn't a sheet.
 fn find_place(catalogue: [u8], position: Size) -> Place? {
-  spec has_sheet = correcting.has_sheet_at(correcting.sheets(catalogue), position)
+  spec has_sheet = correction_spec.has_sheet_at(correction_spec.sheets(catalogue), position)
 
   claim (result is not none) == has_sheet
   claim if result is some(place) {
-    place.record.bytes == salvaging.record_at(catalogue, position)
+    place.record.bytes == salvage_spec.record_at(catalogue, position)
       and position <= place.end <= catalogue.size
-      and place.end == correcting.own_end(catalogue, position)
-      and (not place.is_clear or correcting.is_clear(catalogue, position))
+      and place.end == correction_spec.own_end(catalogue, position)
+      and (not place.is_clear or correction_spec.is_clear(catalogue, position))
   }
 
   var salvage = Salvage(catalogue), is_clear = true
   loop {
-    invariant has_sheet == correcting.has_sheet_at(sheets_left(salvage), position)
-    invariant not is_clear or correcting.is_sound_between(catalogue, 0, salvage.covered)
+    invariant has_sheet == correction_spec.has_sheet_at(sheets_left(salvage), position)
+    invariant not is_clear or correction_spec.is_sound_between(catalogue, 0, salvage.covered)
     decreases catalogue.size - salvage.covered
 
     covered = salvage.covered
@@ -101,8 +106,10 @@ fn find_place(catalogue: [u8], position: Size) -> Place? {
       return Place { record, end: min(end, next_start), is_clear: is_clear and next_start == end }
     }
 
-    prove if is_clear { correcting.is_sound_between(catalogue, 0, salvage.covered) } by {
-      correcting.sound_run_grows(catalogue, 0, start)
+    prove if is_clear {
+      correction_spec.is_sound_between(catalogue, 0, salvage.covered)
+    } by {
+      correction_spec.sound_run_grows(catalogue, 0, start)
     }
   }
 }
@@ -110,9 +117,9 @@ fn find_place(catalogue: [u8], position: Size) -> Place? {
 // Whether salvage gives the same records from both, apart from the one at `position`, and the later
 // ones have moved only by the change in size.
 fn keeps_the_others(catalogue: [u8], corrected: [u8], position: Size) -> Bool {
-  spec new = salvaging.record_at(corrected, position)
-  spec are_kept = correcting.sheets(corrected) == correcting.corrected(
-    correcting.sheets(catalogue),
+  spec new = salvage_spec.record_at(corrected, position)
+  spec are_kept = correction_spec.sheets(corrected) == correction_spec.corrected(
+    correction_spec.sheets(catalogue),
     position,
     new,
     corrected.size - catalogue.size,
@@ -124,7 +131,8 @@ fn keeps_the_others(catalogue: [u8], corrected: [u8], position: Size) -> Bool {
   var before = Salvage(catalogue), after = Salvage(corrected)
   loop {
     invariant are_kept
-      == (sheets_left(after) == correcting.corrected(sheets_left(before), position, new, growth))
+      == (sheets_left(after)
+        == correction_spec.corrected(sheets_left(before), position, new, growth))
     decreases catalogue.size - before.covered
 
     (start, record) = next_record(edit before) else return next_record(edit after) is none
@@ -138,22 +146,22 @@ fn keeps_the_others(catalogue: [u8], corrected: [u8], position: Size) -> Bool {
 inline fn next_record(edit salvage: Salvage) -> (Size, Record)? {
   spec bytes = old salvage.bytes
   spec left = sheets_left(old salvage)
-  spec next = salvaging.next_write(bytes, old salvage.last_start, old salvage.covered)
+  spec next = salvage_spec.next_write(bytes, old salvage.last_start, old salvage.covered)
 
   claim salvage.bytes == bytes
   claim if result is some((at, found)) {
-    left == [correcting.Sheet { start: at, record: found.bytes }] + sheets_left(salvage)
+    left == [correction_spec.Sheet { start: at, record: found.bytes }] + sheets_left(salvage)
       and at == next
-      and salvaging.is_whole(bytes, at)
-      and found.bytes == salvaging.record_at(bytes, at)
+      and salvage_spec.is_whole(bytes, at)
+      and found.bytes == salvage_spec.record_at(bytes, at)
       and salvage.last_start == at
-      and old salvage.covered < salvage.covered == salvaging.end_of(bytes, at)
+      and old salvage.covered < salvage.covered == salvage_spec.end_of(bytes, at)
   } else {
     left.size == 0 and next == bytes.size
   }
 
   loop {
-    invariant salvaging.next_write(bytes, salvage.last_start, salvage.covered) == next
+    invariant salvage_spec.next_write(bytes, salvage.last_start, salvage.covered) == next
     decreases bytes.size - salvage.covered
 
     salvaged = try salvage.next()
@@ -161,6 +169,6 @@ inline fn next_record(edit salvage: Salvage) -> (Size, Record)? {
   }
 }
 
-spec fn sheets_left(salvage: Salvage) -> [correcting.Sheet] {
-  correcting.sheets_left(salvage.bytes, salvage.last_start, salvage.covered)
+spec fn sheets_left(salvage: Salvage) -> [correction_spec.Sheet] {
+  correction_spec.sheets_left(salvage.bytes, salvage.last_start, salvage.covered)
 }

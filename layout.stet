@@ -12,8 +12,8 @@
 // short could otherwise pass for a whole one with narrower offsets.
 
 import ./bitmap
-import ./encoding
-import ./meaning
+import ./spec/specimen_spec
+import ./spec/record_spec
 
 internal const width_at = bitmap.stored_size
 internal const header_size = width_at + 1
@@ -27,14 +27,14 @@ internal type NumberSize = Int where 1 <= it <= 8
 internal fn offset_width(size: Size) -> OffsetWidth {
   require size < 1 << 56
 
-  claim result == encoding.width(size)
+  claim result == specimen_spec.width(size)
 
   (size | 1).bit_width().ceil_div(8)
 }
 
 // Returns the fewest bytes that can hold the number with its sign.
 internal fn number_size(number: Int) -> NumberSize {
-  claim result == encoding.number_size(number)
+  claim result == specimen_spec.number_size(number)
 
   magnitude = if number < 0 { ~number } else { number }
   magnitude.bit_width() / 8 + 1
@@ -42,9 +42,9 @@ internal fn number_size(number: Int) -> NumberSize {
 
 internal inline fn store_offset(edit bytes: [u8], at: Size, width: OffsetWidth, offset: Size) {
   require at + width <= bytes.size
-  proved require encoding.width(offset) <= width, offset < 1 << 56
+  proved require specimen_spec.width(offset) <= width, offset < 1 << 56
 
-  claim bytes[at..at + width] == encoding.low_bytes(offset, width)
+  claim bytes[at..at + width] == specimen_spec.low_bytes(offset, width)
   claim bytes[..at] == (old bytes)[..at] and bytes[at + width..] == (old bytes)[at + width..]
 
   for i in 0..width {
@@ -54,23 +54,23 @@ internal inline fn store_offset(edit bytes: [u8], at: Size, width: OffsetWidth, 
   }
 
   // Both have the same size and stand for the same number, so they're the same bytes.
-  proof little_endian_same(bytes[at..at + width], encoding.low_bytes(offset, width))
+  proof little_endian_same(bytes[at..at + width], specimen_spec.low_bytes(offset, width))
 }
 
 // This stores all eight bytes, so the ones beyond the number's size have to be spare.
 internal inline fn store_number(edit bytes: [u8], at: Size, number: Int) {
   require at + 8 <= bytes.size
 
-  spec size = encoding.number_size(number)
+  spec size = specimen_spec.number_size(number)
 
-  claim bytes[at..at + size] == encoding.number_bytes(number)
+  claim bytes[at..at + size] == specimen_spec.number_bytes(number)
   claim bytes[..at] == (old bytes)[..at]
 
   bytes.store_le64(at, u64.wrap(number))
   prove little_endian(bytes[at..at + size])
     == if number < 0 { number + pow256(size) } else { number }
 
-  proof little_endian_same(bytes[at..at + size], encoding.number_bytes(number))
+  proof little_endian_same(bytes[at..at + size], specimen_spec.number_bytes(number))
 }
 
 // Each of these loads the eight bytes that finish at `end`, and shifts out the ones that come
@@ -88,7 +88,7 @@ internal fn load_offset(bytes: [u8], end: Int, width: OffsetWidth) -> Size {
 internal fn load_number(bytes: [u8], end: Int, size: NumberSize) -> Int {
   require header_size <= end <= bytes.size
 
-  claim result == meaning.twos_complement(bytes[end - size..end])
+  claim result == record_spec.twos_complement(bytes[end - size..end])
 
   // Shifting an Int extends its sign.
   Int.wrap(bytes.load_le64(end - 8)) >> (64 - 8 * size)

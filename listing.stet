@@ -8,7 +8,7 @@ part of record
 // It's unique so that a second `for`, after a failure, can't start again from the first text.
 pub unique type Texts { walk: Walk, joined: Str }
   claim @walk.limit == first_number_bit
-  claim @joined.bytes == meaning.between(
+  claim @joined.bytes == record_spec.between(
     @walk.record.bytes,
     @walk.record.values_at,
     @walk.record.values_at + @joined.size,
@@ -24,10 +24,10 @@ pub inline fn Record.texts(self) -> Texts {
   claim never allocates
 
   proof bitmap.counts_stored_bits(@bytes, first_number_bit)
-  proof meaning.boundaries_grow(
+  proof record_spec.boundaries_grow(
     @bytes,
-    meaning.set_below(@bytes, 120),
-    meaning.set_below(@bytes, 200),
+    record_spec.set_below(@bytes, 120),
+    record_spec.set_below(@bytes, 200),
   )
   size = boundary(@bytes, @width, @present.count_before(first_number_bit))
   Texts {
@@ -93,7 +93,8 @@ pub Numbers is Iterator {
     claim @walk.follows(old @walk)
     claim (result is none) == (old @walk).is_at_end()
     claim if result is some((given, value)) {
-      120 + Int(given) == @walk.from - 1 and value == meaning.twos_complement(@walk.last_value())
+      120 + Int(given) == @walk.from - 1
+        and value == record_spec.twos_complement(@walk.last_value())
     }
 
     claim never allocates
@@ -116,8 +117,8 @@ type Walk {
 }
   claim 0 <= @from <= @limit <= attribute_count
   claim @bits.holds_just(@record.present, @from, @limit)
-  claim @place == meaning.set_below(@record.bytes, @from)
-  claim @start == meaning.boundary(@record.bytes, @place)
+  claim @place == record_spec.set_below(@record.bytes, @from)
+  claim @start == record_spec.boundary(@record.bytes, @place)
 
 // Returns the next attribute's bit, and where it starts and ends among the values.
 inline fn Walk.step(edit self) -> (Int, Size, Size)? {
@@ -131,14 +132,14 @@ inline fn Walk.step(edit self) -> (Int, Size, Size)? {
   }
 
   prove every any_bit in 0..200 {
-    @record.present.has(any_bit) == meaning.is_set(@record.bytes, any_bit)
+    @record.present.has(any_bit) == record_spec.is_set(@record.bytes, any_bit)
   } by {
     bitmap.counts_stored_bits(@record.bytes, any_bit)
   }
 
   bit = try @bits.pop()
-  proof meaning.clear_bits_add_nothing(@record.bytes, @from, bit)
-  proof meaning.value_is_inside(@record.bytes, bit)
+  proof record_spec.clear_bits_add_nothing(@record.bytes, @from, bit)
+  proof record_spec.value_is_inside(@record.bytes, bit)
   start = @start
   @from = proof_only(bit + 1)
   @place += 1
@@ -146,7 +147,7 @@ inline fn Walk.step(edit self) -> (Int, Size, Size)? {
   (bit, start, @start)
 }
 
-spec fn Walk.is_at_end(self) -> Bool { meaning.none_set(@record.bytes, @from, @limit) }
+spec fn Walk.is_at_end(self) -> Bool { record_spec.none_set(@record.bytes, @from, @limit) }
 
 // Whether this walk has passed exactly one more attribute than `earlier`, if there was one to pass.
 spec fn Walk.follows(self, earlier: Walk) -> Bool {
@@ -156,10 +157,10 @@ spec fn Walk.follows(self, earlier: Walk) -> Bool {
       @from == earlier.from
     } else {
       @from > earlier.from
-        and meaning.none_set(@record.bytes, earlier.from, @from - 1)
-        and meaning.is_set(@record.bytes, @from - 1)
+        and record_spec.none_set(@record.bytes, earlier.from, @from - 1)
+        and record_spec.is_set(@record.bytes, @from - 1)
     }
 }
 
 // The bytes of the attribute that was passed last.
-spec fn Walk.last_value(self) -> [u8] { meaning.value(@record.bytes, @from - 1) }
+spec fn Walk.last_value(self) -> [u8] { record_spec.value(@record.bytes, @from - 1) }

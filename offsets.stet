@@ -2,7 +2,7 @@
 
 import masks
 import ./layout { NumberSize, OffsetWidth, header_size }
-import ./meaning
+import ./spec/record_spec
 
 // How many offsets the quick check looks at together.
 const lanes = 16
@@ -15,11 +15,11 @@ internal fn is_sound(bytes: [u8], width: OffsetWidth, count: Size, text_count: S
   require header_size + count * width <= bytes.size
   proved require describes(bytes, width, count, text_count)
 
-  claim result == every place in 0..count { meaning.has_possible_size(bytes, place) }
+  claim result == every place in 0..count { record_spec.has_possible_size(bytes, place) }
 
   var start = 0
   for place in 0..count {
-    invariant start == meaning.boundary(bytes, place)
+    invariant start == record_spec.boundary(bytes, place)
 
     end = layout.load_offset(bytes, header_size + (place + 1) * width, width)
     if end < start { return false }
@@ -42,7 +42,7 @@ internal inline fn is_usual_and_sound(
 
   claim if result { header_size + count * width <= bytes.size }
   claim if result {
-    every place in 0..count { meaning.has_possible_size(bytes, place) }
+    every place in 0..count { record_spec.has_possible_size(bytes, place) }
   }
 
   if width == 1 and bytes.size >= header_size + lanes {
@@ -82,7 +82,7 @@ inline fn lanes_are_sound(in_order: u16, number_sized: u16, count: Size, text_co
 
 // Whether the width and the count of texts are those that the bytes give.
 internal spec fn describes(bytes: [u8], width: Int, count: Int, text_count: Int) -> Bool {
-  width == meaning.width(bytes)
-    and text_count == meaning.set_below(bytes, 120)
+  width == record_spec.width(bytes)
+    and text_count == record_spec.set_below(bytes, 120)
     and text_count <= count
 }

@@ -3,15 +3,15 @@ import crc
 import ./attributes { NumberAttribute, TextAttribute }
 import ./catalogue { Records }
 import ./checked { CheckedRecords, Refused }
-import ./correcting
+import ./spec/correction_spec
 import ./corrections { NotCorrected }
-import ./encoding
+import ./spec/specimen_spec
 import ./herbarium { correct, repair }
-import ./meaning
+import ./spec/record_spec
 import ./record { Damaged, NotUtf8, Record }
 import ./salvage { Salvage }
-import ./salvaging
-import ./sealing
+import ./spec/salvage_spec
+import ./spec/seal_spec
 import ./specimen { Specimen }
 
 // Every call that changes a specimen.
@@ -54,7 +54,7 @@ pub fn text_reads_back(changes: [Change], attribute: TextAttribute) -> Bool
   }
 
   bytes = specimen.encode()
-  proof encoding.reads_back(specimen.contents)
+  proof specimen_spec.reads_back(specimen.contents)
   record = Record.read(bytes)
   record.text(attribute) == expected and record.has_text(attribute) == (expected is not none)
 }
@@ -67,7 +67,8 @@ pub fn number_reads_back(changes: [Change], attribute: NumberAttribute) -> Bool 
 
   var specimen = Specimen.new(), expected: Int? = none
   for change in changes {
-    invariant specimen.contents[120 + Int(attribute)] == expected.map(n => encoding.number_bytes(n))
+    invariant specimen.contents[120 + Int(attribute)]
+      == expected.map(n => specimen_spec.number_bytes(n))
 
     apply(change, edit specimen)
     match change {
@@ -79,8 +80,8 @@ pub fn number_reads_back(changes: [Change], attribute: NumberAttribute) -> Bool 
   }
 
   bytes = specimen.encode()
-  proof encoding.reads_back(specimen.contents)
-  proof encoding.number_reads_back(expected else 0)
+  proof specimen_spec.reads_back(specimen.contents)
+  proof specimen_spec.number_reads_back(expected else 0)
   record = Record.read(bytes)
   record.number(attribute) == expected and record.has_number(attribute) == (expected is not none)
 }
@@ -88,12 +89,13 @@ pub fn number_reads_back(changes: [Change], attribute: NumberAttribute) -> Bool 
 // Beyond the bitmap and the width, a record holds just an offset and a value for each attribute
 // that's present. So a missing one costs its bit and no more.
 pub proof fn missing_attributes_cost_one_bit(specimen: Specimen) {
-  spec count = encoding.count_below(specimen.contents, 200)
-  spec values_size = encoding.values_below(specimen.contents, 200).size
+  spec count = specimen_spec.count_below(specimen.contents, 200)
+  spec values_size = specimen_spec.values_below(specimen.contents, 200).size
 
-  claim specimen.encode().size == 200 / 8 + 1 + count * encoding.width(values_size) + values_size
+  claim specimen.encode().size
+    == 200 / 8 + 1 + count * specimen_spec.width(values_size) + values_size
 
-  encoding.table_size(specimen.contents, encoding.width(values_size), 200)
+  specimen_spec.table_size(specimen.contents, specimen_spec.width(values_size), 200)
 }
 
 // A catalogue gives back the record of each specimen that was written to it, in turn, and then
@@ -115,8 +117,8 @@ pub fn catalogue_reads_back(specimens: [Specimen]) -> Bool fails Damaged {
     invariant bytes[records.position..] == records_from(specimens, at)
 
     encoded = specimen.encode()
-    proof encoding.reads_back(specimen.contents)
-    proof meaning.later_bytes_are_ignored(encoded, records_from(specimens, at + 1))
+    proof specimen_spec.reads_back(specimen.contents)
+    proof record_spec.later_bytes_are_ignored(encoded, records_from(specimens, at + 1))
     record = records.next() else return false
     if record.bytes != encoded { return false }
   }
@@ -128,7 +130,7 @@ spec fn records_from(specimens: [Specimen], at: Int) -> [u8] {
   decreases specimens.size - at
 
   specimen = specimens.get(at) else return []
-  encoding.record(specimen.contents) + records_from(specimens, at + 1)
+  specimen_spec.record(specimen.contents) + records_from(specimens, at + 1)
 }
 
 // However little is cut from the end of a record, what's left is refused. Even `read_first`, which
@@ -140,7 +142,7 @@ pub fn refuses_when_cut_short(bytes: [u8], size: Size) -> Bool {
   claim result
 
   _ = Record.read(bytes) catch _ { return true }
-  proof meaning.cutting_keeps_the_table(bytes, size)
+  proof record_spec.cutting_keeps_the_table(bytes, size)
   _ = Record.read(bytes[..size]) catch _ {
     _ = Record.read_first(bytes[..size]) catch _ { return true }
     return false
@@ -168,7 +170,7 @@ pub fn passes_over_nothing(catalogue: [u8]) -> Bool fails Damaged {
 pub type Entry = specimen(Specimen) | stored(Record)
 
 fn Entry.write_checked(self, edit output: List<u8>) {
-  claim output == old output + sealing.sealed(@bytes())
+  claim output == old output + seal_spec.sealed(@bytes())
 
   match self {
     :specimen(specimen) => specimen.write_checked(edit output)
@@ -177,11 +179,11 @@ fn Entry.write_checked(self, edit output: List<u8>) {
 }
 
 fn Entry.encode(self) -> List<u8> {
-  claim result == @bytes() and meaning.is_record(result)
+  claim result == @bytes() and record_spec.is_record(result)
 
   match self {
     :specimen(specimen) => {
-      proof encoding.reads_back(specimen.contents)
+      proof specimen_spec.reads_back(specimen.contents)
       specimen.encode()
     }
     :stored(record) => copy record.bytes
@@ -190,7 +192,7 @@ fn Entry.encode(self) -> List<u8> {
 
 spec fn Entry.bytes(self) -> [u8] {
   match self {
-    :specimen(specimen) => encoding.record(specimen.contents)
+    :specimen(specimen) => specimen_spec.record(specimen.contents)
     :stored(record) => record.bytes
   }
 }
@@ -211,7 +213,7 @@ pub fn checked_catalogue_reads_back(entries: [Entry], later: [u8]) -> Bool fails
     invariant bytes[records.position..] == sealed_from(entries, at, later)
 
     encoded = entry.encode()
-    proof sealing.is_found(encoded, sealed_from(entries, at + 1, later))
+    proof seal_spec.is_found(encoded, sealed_from(entries, at + 1, later))
     record = records.next() else return false
     if record.bytes != encoded { return false }
   }
@@ -223,7 +225,7 @@ spec fn sealed_from(entries: [Entry], at: Int, later: [u8]) -> [u8] {
   decreases entries.size - at
 
   entry = entries.get(at) else return later
-  sealing.sealed(entry.bytes()) + sealed_from(entries, at + 1, later)
+  seal_spec.sealed(entry.bytes()) + sealed_from(entries, at + 1, later)
 }
 
 // Below this size, a write that has one byte changed is always refused, whatever follows it. That
@@ -238,7 +240,7 @@ pub fn checked_refuses_a_changed_byte(record: Record, at: Size, byte: u8, later:
   if bytes[at] == byte { return true }
   bytes[at] = byte
   bytes.extend(later)
-  proof sealing.shows_changed_byte(record.bytes, at, byte, later)
+  proof seal_spec.shows_changed_byte(record.bytes, at, byte, later)
   is_refused_at_start(bytes)
 }
 
@@ -250,7 +252,7 @@ pub fn checked_refuses_a_cut_end(record: Record, kept: Size) -> Bool {
 
   var bytes = List<u8>()
   record.write_checked(edit bytes)
-  proof meaning.cutting_keeps_the_table(record.bytes, max(kept - 8, 0))
+  proof record_spec.cutting_keeps_the_table(record.bytes, max(kept - 8, 0))
   is_refused_at_start(bytes[..kept])
 }
 
@@ -268,7 +270,7 @@ pub fn checked_cut_passes_only_by_chance(record: Record, kept: Size, later: [u8]
   var records = CheckedRecords(bytes)
   next = records.next() catch _ { return true }
   given = next else return false
-  proof sealing.equal_seals(given.bytes, record.bytes)
+  proof seal_spec.equal_seals(given.bytes, record.bytes)
   crc.crc32(0, given.bytes) == crc.crc32(0, record.bytes)
 }
 
@@ -290,8 +292,8 @@ pub fn salvage_loses_no_write(before: [u8], record: Record, later: [u8]) -> Bool
   record.write_checked(edit bytes)
   its_end = bytes.size
   bytes.extend(later)
-  proof sealing.is_found(record.bytes, later)
-  prove bytes[before.size..] == sealing.sealed(record.bytes) + later
+  proof seal_spec.is_found(record.bytes, later)
+  prove bytes[before.size..] == seal_spec.sealed(record.bytes) + later
 
   var salvage = Salvage(bytes), last_end = 0
   loop {
@@ -322,11 +324,11 @@ pub fn salvage_passes_over_nothing(catalogue: [u8]) -> Bool fails Refused {
   loop {
     invariant salvage.bytes == catalogue and seen == salvage.covered
     invariant if follows_stretch {
-      earliest == seen and (seen == catalogue.size or salvaging.is_whole(catalogue, seen))
+      earliest == seen and (seen == catalogue.size or salvage_spec.is_whole(catalogue, seen))
     } else {
       (earliest == 0 and seen == 0)
         or (earliest == salvage.last_start + 1
-          and seen == salvaging.end_of(catalogue, salvage.last_start))
+          and seen == salvage_spec.end_of(catalogue, salvage.last_start))
     }
 
     decreases catalogue.size - seen
@@ -363,12 +365,15 @@ pub fn repaired_reads_back(catalogue: [u8]) -> Bool fails Refused {
   var salvage = Salvage(catalogue), records = CheckedRecords(repaired)
   loop {
     invariant repaired[records.position..]
-      == salvaging.writes_left(catalogue, salvage.last_start, salvage.covered)
+      == salvage_spec.writes_left(catalogue, salvage.last_start, salvage.covered)
     decreases catalogue.size - salvage.covered
 
     salvaged = salvage.next() else return records.next() is none
     :record(start, record) = salvaged else continue
-    proof sealing.is_found(record.bytes, salvaging.writes_left(catalogue, start, salvage.covered))
+    proof seal_spec.is_found(
+      record.bytes,
+      salvage_spec.writes_left(catalogue, start, salvage.covered),
+    )
     given = records.next() else return false
     if given.bytes != record.bytes { return false }
   }
@@ -386,12 +391,12 @@ pub fn repair_is_needed_just_after_a_refusal(catalogue: [u8]) -> Bool {
 }
 
 fn is_read_to_its_end(catalogue: [u8]) -> Bool {
-  claim result == salvaging.is_sound_from(catalogue, 0)
+  claim result == salvage_spec.is_sound_from(catalogue, 0)
 
   var records = CheckedRecords(catalogue)
   loop {
-    invariant salvaging.is_sound_from(catalogue, 0)
-      == salvaging.is_sound_from(catalogue, records.position)
+    invariant salvage_spec.is_sound_from(catalogue, 0)
+      == salvage_spec.is_sound_from(catalogue, records.position)
 
     next = records.next() catch _ { return false }
     if next is none { return true }
@@ -416,7 +421,7 @@ pub fn correction_changes_one_sheet(
   (starts, before) = salvaged_sheets(catalogue)
   (_, after) = salvaged_sheets(bytes)
   index = starts.find(position) else return false
-  proof correcting.starts_rise(catalogue, 0, 0)
+  proof correction_spec.starts_rise(catalogue, 0, 0)
   var wanted = copy before
   wanted[index] = specimen.encode()
   after == wanted
@@ -445,15 +450,15 @@ pub fn correction_spares_the_unexpected(
 
 // Returns the records that salvage gives, and where their writes began.
 fn salvaged_sheets(catalogue: [u8]) -> (List<Int>, List<List<u8>>) {
-  spec sheets = correcting.sheets(catalogue)
+  spec sheets = correction_spec.sheets(catalogue)
 
   claim result.0 == sheets.map(sheet => sheet.start)
   claim result.1 == sheets.map(sheet => sheet.record)
 
   var salvage = Salvage(catalogue), starts = List<Int>(), records = List<List<u8>>()
-  spec var seen: [correcting.Sheet] = []
+  spec var seen: [correction_spec.Sheet] = []
   loop {
-    invariant seen + correcting.sheets_left(catalogue, salvage.last_start, salvage.covered)
+    invariant seen + correction_spec.sheets_left(catalogue, salvage.last_start, salvage.covered)
       == sheets
     invariant starts == seen.map(sheet => sheet.start)
     invariant records == seen.map(sheet => sheet.record)
@@ -463,7 +468,7 @@ fn salvaged_sheets(catalogue: [u8]) -> (List<Int>, List<List<u8>>) {
     :record(start, record) = salvaged else continue
     starts.push(start)
     records.push(copy record.bytes)
-    spec seen = seen + [correcting.Sheet { start, record: record.bytes }]
+    spec seen = seen + [correction_spec.Sheet { start, record: record.bytes }]
   }
 }
 
@@ -488,14 +493,14 @@ pub fn correction_is_as_if_written(
   expected_end = expected.size
   expected.extend(tail)
 
-  spec rest = sealing.sealed(wrong.bytes()) + tail
+  spec rest = seal_spec.sealed(wrong.bytes()) + tail
   proof writes_are_sound(earlier, 0, [], rest)
-  proof writes_are_sound(later, 0, head + sealing.sealed(wrong.bytes()), [])
+  proof writes_are_sound(later, 0, head + seal_spec.sealed(wrong.bytes()), [])
   proof entry_is_record(wrong)
-  proof sealing.is_found(wrong.bytes(), tail)
+  proof seal_spec.is_found(wrong.bytes(), tail)
   prove bytes[head.size..] == rest
-  proof encoding.reads_back(specimen.contents)
-  proof correcting.clear_is_possible(bytes, head.size, encoding.record(specimen.contents))
+  proof specimen_spec.reads_back(specimen.contents)
+  proof correction_spec.clear_is_possible(bytes, head.size, specimen_spec.record(specimen.contents))
   correct(edit bytes, head.size, wrong.encode(), specimen) == expected_end and bytes == expected
 }
 
@@ -516,18 +521,22 @@ proof fn writes_are_sound(entries: [Entry], at: Int, before: [u8], after: [u8]) 
 
   spec writes = sealed_from(entries, at, [])
 
-  claim correcting.is_sound_between(before + writes + after, before.size, before.size + writes.size)
+  claim correction_spec.is_sound_between(
+    before + writes + after,
+    before.size,
+    before.size + writes.size,
+  )
 
   if at == entries.size { return }
   spec record = entries[at].bytes()
   spec rest = sealed_from(entries, at + 1, []) + after
   entry_is_record(entries[at])
-  sealing.is_found(record, rest)
-  writes_are_sound(entries, at + 1, before + sealing.sealed(record), after)
+  seal_spec.is_found(record, rest)
+  writes_are_sound(entries, at + 1, before + seal_spec.sealed(record), after)
 }
 
 proof fn entry_is_record(entry: Entry) {
-  claim meaning.is_record(entry.bytes())
+  claim record_spec.is_record(entry.bytes())
 
-  if entry is :specimen(specimen) { encoding.reads_back(specimen.contents) }
+  if entry is :specimen(specimen) { specimen_spec.reads_back(specimen.contents) }
 }

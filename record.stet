@@ -8,10 +8,10 @@ part listing
 import ./attributes { Bit, NumberAttribute, TextAttribute, attribute_count, first_number_bit }
 import ./bitmap { BitQueue, Bitmap }
 import ./layout { OffsetWidth, header_size, width_at }
-import ./meaning
+import ./spec/record_spec
 import ./offsets
 import ./seal
-import ./sealing
+import ./spec/seal_spec
 
 // Why some bytes aren't a record.
 pub type Damaged = truncated | bad_width | bad_offset | trailing_bytes
@@ -36,13 +36,13 @@ NotUtf8 is Shown {
 
 // A record whose bitmap and offsets are known to fit its bytes, which it borrows.
 pub type Record { pub readonly bytes: [u8], present: Bitmap, width: OffsetWidth, values_at: Size }
-  claim meaning.is_record(@bytes)
+  claim record_spec.is_record(@bytes)
   claim @present == Bitmap.load(@bytes)
-  claim @width == meaning.width(@bytes) and @values_at == meaning.values_start(@bytes)
+  claim @width == record_spec.width(@bytes) and @values_at == record_spec.values_start(@bytes)
 
 // Checks that the bytes are exactly one record. This looks at each offset, but at no value.
 pub fn Record.read(bytes: [u8]) -> Record fails Damaged {
-  claim succeeds == meaning.is_record(bytes)
+  claim succeeds == record_spec.is_record(bytes)
   claim if succeeds { result.bytes == bytes }
   claim never allocates
 
@@ -54,8 +54,8 @@ pub fn Record.read(bytes: [u8]) -> Record fails Damaged {
 // The same as `read`, but for a record that other bytes may follow. It ends at `result.bytes.size`.
 // If the record was cut short, it can't tell those bytes from the ones that were lost.
 pub inline fn Record.read_first(bytes: [u8]) -> Record fails Damaged {
-  claim succeeds == meaning.begins_with_record(bytes)
-  claim if succeeds { result.bytes == bytes[..meaning.record_size(bytes)] }
+  claim succeeds == record_spec.begins_with_record(bytes)
+  claim if succeeds { result.bytes == bytes[..record_spec.record_size(bytes)] }
   claim never allocates
 
   if bytes.size < header_size { fail :truncated }
@@ -73,15 +73,15 @@ pub inline fn Record.read_first(bytes: [u8]) -> Record fails Damaged {
 
   size = values_at + boundary(bytes, width, count)
   if size > bytes.size { fail :truncated }
-  proof meaning.cutting_keeps_the_table(bytes, size)
+  proof record_spec.cutting_keeps_the_table(bytes, size)
   Record { bytes: bytes[..size], present, width, values_at }
 }
 
 // Returns the text where it's stored, or none if the attribute is missing. A text is checked only
 // when it's asked for, so that a long one doesn't slow down the queries that pass over it.
 pub fn Record.text(self, attribute: TextAttribute) -> Str? fails NotUtf8 {
-  spec is_present = meaning.is_set(@bytes, Int(attribute))
-  spec stored = meaning.value(@bytes, Int(attribute))
+  spec is_present = record_spec.is_set(@bytes, Int(attribute))
+  spec stored = record_spec.value(@bytes, Int(attribute))
 
   claim fails == (is_present and not is_utf8(stored))
   claim if succeeds { (result is not none) == is_present }
@@ -96,9 +96,9 @@ pub fn Record.text(self, attribute: TextAttribute) -> Str? fails NotUtf8 {
 pub fn Record.number(self, attribute: NumberAttribute) -> Int? {
   spec bit = 120 + Int(attribute)
 
-  claim (result is not none) == meaning.is_set(@bytes, bit)
+  claim (result is not none) == record_spec.is_set(@bytes, bit)
   claim if result is some(number) {
-    number == meaning.twos_complement(meaning.value(@bytes, bit))
+    number == record_spec.twos_complement(record_spec.value(@bytes, bit))
   }
 
   claim never allocates
@@ -109,7 +109,7 @@ pub fn Record.number(self, attribute: NumberAttribute) -> Int? {
 
 // Says whether the attribute is present, from the bitmap alone.
 pub fn Record.has_text(self, attribute: TextAttribute) -> Bool {
-  claim result == meaning.is_set(@bytes, Int(attribute))
+  claim result == record_spec.is_set(@bytes, Int(attribute))
   claim never allocates
 
   proof bitmap.counts_stored_bits(@bytes, attribute.bit())
@@ -118,7 +118,7 @@ pub fn Record.has_text(self, attribute: TextAttribute) -> Bool {
 
 // Says whether the attribute is present, from the bitmap alone.
 pub fn Record.has_number(self, attribute: NumberAttribute) -> Bool {
-  claim result == meaning.is_set(@bytes, 120 + Int(attribute))
+  claim result == record_spec.is_set(@bytes, 120 + Int(attribute))
   claim never allocates
 
   proof bitmap.counts_stored_bits(@bytes, attribute.bit())
@@ -128,7 +128,7 @@ pub fn Record.has_number(self, attribute: NumberAttribute) -> Bool {
 // Appends the record, unchanged, to a checked catalogue. That vouches for its bytes as they are
 // now, so any damage that they already have is kept.
 pub fn Record.write_checked(self, edit output: List<u8>) {
-  claim output == old output + sealing.sealed(@bytes)
+  claim output == old output + seal_spec.sealed(@bytes)
   claim terminates
 
   output.extend(seal.of(@bytes))
@@ -137,26 +137,26 @@ pub fn Record.write_checked(self, edit output: List<u8>) {
 
 // Returns where an attribute's value starts and ends in the record's bytes.
 inline fn Record.find(self, bit: Bit) -> (Int, Int)? {
-  claim (result is not none) == meaning.is_set(@bytes, bit)
+  claim (result is not none) == record_spec.is_set(@bytes, bit)
   claim if result is some((from, to)) {
     header_size <= from <= to <= @bytes.size
-      and @bytes[from..to] == meaning.value(@bytes, bit)
+      and @bytes[from..to] == record_spec.value(@bytes, bit)
       and (bit < first_number_bit or 1 <= to - from <= 8)
   }
 
   proof bitmap.counts_stored_bits(@bytes, bit)
   if not @present.has(bit) { return none }
   place = @present.count_before(bit)
-  proof meaning.value_is_inside(@bytes, bit)
+  proof record_spec.value_is_inside(@bytes, bit)
   (@values_at + boundary(@bytes, @width, place), @values_at + boundary(@bytes, @width, place + 1))
 }
 
 // Returns how many bytes the first `count` values take together.
 inline fn boundary(bytes: [u8], width: OffsetWidth, count: Size) -> Size {
-  proved require meaning.has_table(bytes), width == meaning.width(bytes)
-  proved require count <= meaning.set_below(bytes, 200)
+  proved require record_spec.has_table(bytes), width == record_spec.width(bytes)
+  proved require count <= record_spec.set_below(bytes, 200)
 
-  claim result == meaning.boundary(bytes, count)
+  claim result == record_spec.boundary(bytes, count)
 
   if count == 0 { return 0 }
   if width == 1 { return bytes[width_at + count] }

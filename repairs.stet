@@ -3,7 +3,7 @@
 must not panic
 
 import ./salvage { Salvage }
-import ./salvaging
+import ./spec/salvage_spec
 import ./seal
 
 // `was_needed` is whether `CheckedRecords` would refuse something in the catalogue. It can be true
@@ -23,13 +23,13 @@ NothingToKeep is Shown {
 }
 
 internal fn repair(catalogue: [u8], edit output: List<u8>) -> Repair fails NothingToKeep {
-  spec writes = salvaging.writes_left(catalogue, 0, 0)
+  spec writes = salvage_spec.writes_left(catalogue, 0, 0)
 
   claim fails
-    == (catalogue.size > 0 and salvaging.first_reaching(catalogue, 0, 0) == catalogue.size)
+    == (catalogue.size > 0 and salvage_spec.first_reaching(catalogue, 0, 0) == catalogue.size)
   claim output == if succeeds { old output + writes } else { old output }
   claim if succeeds {
-    result.was_needed == not salvaging.is_sound_from(catalogue, 0)
+    result.was_needed == not salvage_spec.is_sound_from(catalogue, 0)
   }
 
   claim if succeeds and not result.was_needed { writes == catalogue }
@@ -39,17 +39,18 @@ internal fn repair(catalogue: [u8], edit output: List<u8>) -> Repair fails Nothi
   loop {
     // This shows that `kept` can't overflow. Without it, the proof takes a long search.
     invariant salvage.bytes == catalogue and 0 <= kept <= salvage.covered
-    invariant output + salvaging.writes_left(catalogue, salvage.last_start, salvage.covered)
+    invariant output + salvage_spec.writes_left(catalogue, salvage.last_start, salvage.covered)
       == old output + writes
-    invariant salvaging.is_sound_from(catalogue, 0)
-      == (not was_needed and salvaging.is_sound_from(catalogue, salvage.covered))
+    invariant salvage_spec.is_sound_from(catalogue, 0)
+      == (not was_needed and salvage_spec.is_sound_from(catalogue, salvage.covered))
     invariant was_needed or output == old output + catalogue[..salvage.covered]
     invariant if kept == 0 {
       output == old output
         and salvage.last_start == 0
-        and (salvage.covered == 0 or salvage.covered == salvaging.first_reaching(catalogue, 0, 0))
+        and (salvage.covered == 0
+          or salvage.covered == salvage_spec.first_reaching(catalogue, 0, 0))
     } else {
-      salvaging.first_reaching(catalogue, 0, 0) < catalogue.size
+      salvage_spec.first_reaching(catalogue, 0, 0) < catalogue.size
     }
 
     decreases catalogue.size - salvage.covered
@@ -60,7 +61,7 @@ internal fn repair(catalogue: [u8], edit output: List<u8>) -> Repair fails Nothi
       :record(start, record) => {
         // If it starts inside the last record, the checked reader would refuse the rest of it.
         if start < covered { was_needed = true }
-        proof salvaging.whole_is_sealed(catalogue, start)
+        proof salvage_spec.whole_is_sealed(catalogue, start)
         output.extend(catalogue[start..start + seal.size + record.bytes.size])
         kept += 1
       }

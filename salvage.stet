@@ -4,9 +4,9 @@
 must not panic
 
 import ./checked { Refused }
-import ./meaning
+import ./spec/record_spec
 import ./record { Record }
-import ./salvaging
+import ./spec/salvage_spec
 import ./seal
 
 // A record comes with the position where its write began.
@@ -56,7 +56,7 @@ pub Salvage is Iterator {
 
 // Returns what comes next when no whole write starts at `covered`.
 fn Salvage.recover(edit self, refusal: Refused) -> Salvaged {
-  proved require @covered < @bytes.size, not salvaging.is_whole(@bytes, @covered)
+  proved require @covered < @bytes.size, not salvage_spec.is_whole(@bytes, @covered)
 
   claim @bytes == old @bytes and @has_given(result, old @last_start, old @covered)
 
@@ -82,12 +82,12 @@ inline fn Salvage.give(edit self, start: Size, take record: Record) -> Salvaged 
 fn find_write(bytes: [u8], from: Size, covered: Size) -> (Size, Record)? {
   require from <= bytes.size
 
-  spec first = salvaging.first_reaching(bytes, from, covered)
+  spec first = salvage_spec.first_reaching(bytes, from, covered)
 
   claim (result is none) == (first == bytes.size)
   claim if result is some((at, found)) {
     at == first
-      and found.bytes == salvaging.record_at(bytes, at)
+      and found.bytes == salvage_spec.record_at(bytes, at)
       and at + 8 + found.bytes.size <= bytes.size
   }
 
@@ -111,16 +111,16 @@ fn find_write(bytes: [u8], from: Size, covered: Size) -> (Size, Record)? {
 
 // Whether this is what comes after the given state, and the salvage has moved just past it.
 internal spec fn Salvage.has_given(self, given: Salvaged, last_start: Int, covered: Int) -> Bool {
-  next = salvaging.next_write(@bytes, last_start, covered)
+  next = salvage_spec.next_write(@bytes, last_start, covered)
   match given {
     :record(start, record) => start == next
       and next <= covered
-      and record.bytes == salvaging.record_at(@bytes, next)
+      and record.bytes == salvage_spec.record_at(@bytes, next)
       and @last_start == next
-      and @covered == salvaging.end_of(@bytes, next)
+      and @covered == salvage_spec.end_of(@bytes, next)
     :stretch(stretch) => stretch.start == covered
       and covered < next
-      and stretch.bytes == meaning.between(@bytes, covered, next)
+      and stretch.bytes == record_spec.between(@bytes, covered, next)
       and @last_start == last_start
       and @covered == next
   }

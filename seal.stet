@@ -13,7 +13,7 @@
 must not panic
 
 import crc
-import ./sealing
+import ./spec/seal_spec
 
 internal const size = 8
 
@@ -22,7 +22,7 @@ internal const size = 8
 internal const mark: [u8; 2] = [0xfe, 0xfd]
 
 internal inline fn of(record: [u8]) -> [u8; size] {
-  claim result[..] == sealing.seal(record)
+  claim result[..] == seal_spec.seal(record)
 
   length = u16(min(record.size, 0xffff)).le_bytes()
   sum = crc.crc32(0, record).le_bytes()

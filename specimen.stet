@@ -4,10 +4,10 @@ must not panic
 
 import ./attributes { Bit, NumberAttribute, TextAttribute, attribute_count }
 import ./bitmap { Bitmap }
-import ./encoding { Contents }
+import ./spec/specimen_spec { Contents }
 import ./layout { OffsetWidth, header_size, width_at }
 import ./seal
-import ./sealing
+import ./spec/seal_spec
 import ./values { Values, block_size }
 
 // The header and a usual table fit in this many bytes, so one copy of a fixed size makes room for
@@ -25,13 +25,14 @@ pub type Specimen {
   // What the fields above amount to. The claims of each call are in terms of this.
   internal readonly contents: ProofOnly<Contents>,
 }
-  claim encoding.is_valid(@contents)
-  claim @values.count() == encoding.count_below(@contents, 200)
-  claim @values.total_size() == encoding.values_below(@contents, 200).size
-  claim every bit in 0..200 { @present.has(bit) == encoding.has(@contents, bit) }
+  claim specimen_spec.is_valid(@contents)
+  claim @values.count() == specimen_spec.count_below(@contents, 200)
+  claim @values.total_size() == specimen_spec.values_below(@contents, 200).size
+  claim every bit in 0..200 { @present.has(bit) == specimen_spec.has(@contents, bit) }
   claim every bit in 0..200 {
     if @present.has(bit) {
-      @slots[bit] < @values.count() and @values.get(@slots[bit]) == encoding.value(@contents, bit)
+      @slots[bit] < @values.count()
+        and @values.get(@slots[bit]) == specimen_spec.value(@contents, bit)
     }
   }
 
@@ -43,17 +44,17 @@ pub type Specimen {
   }
 
   // A copy gets all of the buffer's bytes, so their number has to go by what the specimen holds.
-  claim @values.bytes.size <= 2 * encoding.values_below(@contents, 200).size + 1024
+  claim @values.bytes.size <= 2 * specimen_spec.values_below(@contents, 200).size + 1024
 
 pub fn Specimen.new() -> Specimen {
-  claim result.contents == encoding.nothing()
+  claim result.contents == specimen_spec.nothing()
 
-  proof encoding.nothing_takes_no_room(200)
+  proof specimen_spec.nothing_takes_no_room(200)
   Specimen {
     present: Bitmap.empty(),
     values: Values.new(),
     slots: [0; attribute_count],
-    contents: proof_only(encoding.nothing()),
+    contents: proof_only(specimen_spec.nothing()),
   }
 }
 
@@ -71,20 +72,20 @@ pub inline fn Specimen.set_text(edit self, attribute: TextAttribute, text: Str) 
     @values.put_text(proof_only(@slots[bit]), start, text.bytes)
   }
 
-  proof encoding.one_change(@contents, bit, text.bytes, 200)
+  proof specimen_spec.one_change(@contents, bit, text.bytes, 200)
   @contents = proof_only(@contents.with_item_at(bit, text.bytes))
 }
 
 // Sets an attribute, in place of any value that it had. Zero counts as a value.
 pub inline fn Specimen.set_number(edit self, attribute: NumberAttribute, number: Int) {
-  spec stored = encoding.number_bytes(number)
+  spec stored = specimen_spec.number_bytes(number)
 
   claim @contents == (old @contents).with_item_at(120 + Int(attribute), stored)
 
   bit = attribute.bit()
   start = @make_room(bit, layout.number_size(number))
   @values.put_number(proof_only(@slots[bit]), start, number)
-  proof encoding.one_change(@contents, bit, stored, 200)
+  proof specimen_spec.one_change(@contents, bit, stored, 200)
   @contents = proof_only(@contents.with_item_at(bit, stored))
 }
 
@@ -104,16 +105,16 @@ pub fn Specimen.remove_number(edit self, attribute: NumberAttribute) {
 
 // Makes every attribute missing, and keeps the memory for the next specimen. A copy doesn't get it.
 pub inline fn Specimen.clear(edit self) {
-  claim @contents == encoding.nothing()
+  claim @contents == specimen_spec.nothing()
 
   @present = Bitmap.empty()
   @values.clear()
-  @contents = proof_only(encoding.nothing())
+  @contents = proof_only(specimen_spec.nothing())
 }
 
 // Returns the specimen's record.
 pub fn Specimen.encode(self) -> List<u8> {
-  claim result == encoding.record(@contents)
+  claim result == specimen_spec.record(@contents)
 
   var bytes = List<u8>()
   bytes.reserve_exact(max(@table_end(@width()) + @values.total_size() + block_size, head_size))
@@ -123,7 +124,7 @@ pub fn Specimen.encode(self) -> List<u8> {
 
 // Appends the specimen's record, with nothing to show whether it's later cut or changed.
 pub fn Specimen.write(self, edit output: List<u8>) {
-  claim output == old output + encoding.record(@contents)
+  claim output == old output + specimen_spec.record(@contents)
   claim terminates
 
   // This fetches the spare capacity that the next records will be written to.
@@ -139,7 +140,7 @@ pub fn Specimen.write(self, edit output: List<u8>) {
 
 // Appends the specimen to a checked catalogue, which `CheckedRecords` reads.
 pub fn Specimen.write_checked(self, edit output: List<u8>) {
-  claim output == old output + sealing.sealed(encoding.record(@contents))
+  claim output == old output + seal_spec.sealed(specimen_spec.record(@contents))
   claim terminates
 
   start = output.size
@@ -154,9 +155,9 @@ fn Specimen.width(self) -> OffsetWidth { layout.offset_width(@values.total_size(
 fn Specimen.table_end(self, width: OffsetWidth) -> Int { header_size + @values.count() * width }
 
 inline fn Specimen.append(self, width: OffsetWidth, edit output: List<u8>) {
-  proved require width == encoding.width(encoding.values_below(@contents, 200).size)
+  proved require width == specimen_spec.width(specimen_spec.values_below(@contents, 200).size)
 
-  claim output == old output + encoding.record(@contents)
+  claim output == old output + specimen_spec.record(@contents)
 
   var offset_at = output.size + header_size
   @append_head(width, edit output)
@@ -164,7 +165,7 @@ inline fn Specimen.append(self, width: OffsetWidth, edit output: List<u8>) {
 
   // The attributes whose bits are below `done` have been written.
   spec var done = 0
-  spec head = old output + encoding.header(@contents, width)
+  spec head = old output + specimen_spec.header(@contents, width)
   for index in 0..4 {
     invariant done == min(64 * index, 200)
     invariant is_written(@contents, width, done, head, output, offset_at, values_at)
@@ -173,7 +174,8 @@ inline fn Specimen.append(self, width: OffsetWidth, edit output: List<u8>) {
     while word != 0 {
       invariant min(64 * index, 200) <= done <= min(64 * index + 64, 200)
       invariant every k in 0..64 {
-        has_bit(word, k) == (64 * index + k >= done and encoding.has(@contents, 64 * index + k))
+        has_bit(word, k)
+          == (64 * index + k >= done and specimen_spec.has(@contents, 64 * index + k))
       }
 
       invariant is_written(@contents, width, done, head, output, offset_at, values_at)
@@ -181,23 +183,25 @@ inline fn Specimen.append(self, width: OffsetWidth, edit output: List<u8>) {
 
       spec before = word
       bit = 64 * index + bitmap.pop_lowest(edit word)
-      prove every other in done..bit { not encoding.has(@contents, other) } by {
+      prove every other in done..bit { not specimen_spec.has(@contents, other) } by {
         prove not has_bit(before, other - 64 * index)
       }
 
-      proof encoding.missing_ones_add_nothing(@contents, width, done, bit)
-      proof encoding.parts_grow(@contents, width, bit + 1, 200)
+      proof specimen_spec.missing_ones_add_nothing(@contents, width, done, bit)
+      proof specimen_spec.parts_grow(@contents, width, bit + 1, 200)
       @values.append_to(@slots[bit], edit output)
       layout.store_offset(edit output, offset_at, width, output.size - values_at)
       offset_at += width
       spec done = bit + 1
     }
 
-    prove every other in done..min(64 * index + 64, 200) { not encoding.has(@contents, other) } by {
+    prove every other in done..min(64 * index + 64, 200) {
+      not specimen_spec.has(@contents, other)
+    } by {
       prove not has_bit(word, other - 64 * index)
     }
 
-    proof encoding.missing_ones_add_nothing(@contents, width, done, min(64 * index + 64, 200))
+    proof specimen_spec.missing_ones_add_nothing(@contents, width, done, min(64 * index + 64, 200))
     spec done = min(64 * index + 64, 200)
   }
 }
@@ -205,7 +209,7 @@ inline fn Specimen.append(self, width: OffsetWidth, edit output: List<u8>) {
 // Appends the header, and room for the table.
 inline fn Specimen.append_head(self, width: OffsetWidth, edit output: List<u8>) {
   claim output.size == old output.size + 26 + @values.count() * width
-  claim output[..old output.size + 26] == old output + encoding.header(@contents, width)
+  claim output[..old output.size + 26] == old output + specimen_spec.header(@contents, width)
 
   start = output.size
   values_at = start + @table_end(width)
@@ -213,7 +217,7 @@ inline fn Specimen.append_head(self, width: OffsetWidth, edit output: List<u8>) 
   output.grow_to(values_at, 0)
   @present.store(edit output[start..])
   output[start + width_at] = u8(width)
-  proof encoding.bits_fix_the_header(@contents, output[start..])
+  proof specimen_spec.bits_fix_the_header(@contents, output[start..])
   output.truncate(values_at)
 }
 
@@ -227,11 +231,11 @@ spec fn is_written(
   offset_at: Int,
   values_at: Int,
 ) -> Bool {
-  offset_at == head.size + encoding.count_below(contents, done) * width
-    and values_at == head.size + encoding.count_below(contents, 200) * width
+  offset_at == head.size + specimen_spec.count_below(contents, done) * width
+    and values_at == head.size + specimen_spec.count_below(contents, 200) * width
     and 0 <= offset_at <= values_at <= output.size
-    and output[..offset_at] == head + encoding.table_below(contents, width, done)
-    and output[values_at..] == encoding.values_below(contents, done)
+    and output[..offset_at] == head + specimen_spec.table_below(contents, width, done)
+    and output[values_at..] == specimen_spec.values_below(contents, done)
 }
 
 // Gives the attribute a new value of this size, and returns where its bytes have to go.
@@ -250,7 +254,7 @@ inline fn Specimen.make_room(edit self, bit: Bit, size: Size) -> Size {
   }
 
   spec room = @values.get(@slots[bit])
-  proof encoding.one_change(@contents, bit, room, 200)
+  proof specimen_spec.one_change(@contents, bit, room, 200)
   @contents = proof_only(@contents.with_item_at(bit, room))
   start
 }
@@ -263,6 +267,6 @@ fn Specimen.remove(edit self, bit: Bit) {
   @values.remove(slot)
   for edit other in @slots { other -= u8(other > slot) }
   @present.remove(bit)
-  proof encoding.one_change(@contents, bit, none, 200)
+  proof specimen_spec.one_change(@contents, bit, none, 200)
   @contents = proof_only(@contents.with_item_at(bit, none))
 }

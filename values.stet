@@ -4,9 +4,9 @@
 // `Size.max_items()` as 1 << 48. Otherwise a caller's own `must not panic` couldn't rely on them.
 must not panic
 
-import ./encoding
+import ./spec/specimen_spec
 import ./layout
-import ./meaning
+import ./spec/record_spec
 
 // A copy whose size varies takes branches that the processor often guesses wrongly. So a short
 // value is appended to the output as a whole block, and the excess is cut off.
@@ -140,10 +140,10 @@ internal inline fn Values.put_text(edit self, slot: ProofOnly<Int>, start: Size,
 
 // The same for a number. Its unwanted high bytes fall among the spare ones.
 internal inline fn Values.put_number(edit self, slot: ProofOnly<Int>, start: Size, number: Int) {
-  proved require @is_newest(slot, start, encoding.number_size(number))
+  proved require @is_newest(slot, start, specimen_spec.number_size(number))
 
   claim @count() == (old self).count() and @total_size() == (old self).total_size()
-  claim @get(slot) == encoding.number_bytes(number) and @keeps(old self, slot)
+  claim @get(slot) == specimen_spec.number_bytes(number) and @keeps(old self, slot)
 
   layout.store_number(edit @bytes, start, number)
 }
@@ -231,7 +231,7 @@ inline fn copy_text(from: [u8], edit to: [u8]) {
 
 internal spec fn Values.get(self, slot: Int) -> [u8] {
   span = @spans.get(slot) else return []
-  meaning.between(@bytes, span.start, span.start + span.size)
+  record_spec.between(@bytes, span.start, span.start + span.size)
 }
 
 internal spec fn Values.is_compact(self) -> Bool { @bytes.size <= 2 * @total_size() + max_spare }

@@ -1,13 +1,13 @@
-// Lemmas about the definitions in correcting.stet.
+// Lemmas about the definitions in correction_spec.stet.
 
-part of correcting
+part of correction_spec
 
 // The sound writes before the position are untouched, so salvage comes to the new one as it did to
 // the old.
 proof fn corrects_from(bytes: [u8], last_start: Int, from: Int, position: Int, record: [u8]) {
   require is_sound_between(bytes, from, position), is_whole(bytes, position), 0 <= from
   require end_of(bytes, position) == bytes.size or is_whole(bytes, end_of(bytes, position))
-  require meaning.is_record(record)
+  require record_spec.is_record(record)
 
   decreases position - from
 
@@ -22,8 +22,8 @@ proof fn corrects_from(bytes: [u8], last_start: Int, from: Int, position: Int, r
   spec growth = after.size - bytes.size
   prove own_end(bytes, position) == end_of(bytes, position)
   if from == position {
-    sealing.is_found(record, bytes[end..])
-    prove after[position..] == sealing.sealed(record) + bytes[end..]
+    seal_spec.is_found(record, bytes[end..])
+    prove after[position..] == seal_spec.sealed(record) + bytes[end..]
     prove after[end + growth..] == bytes[end..]
     if end < bytes.size {
       prove is_whole(after, end + growth)
@@ -33,9 +33,9 @@ proof fn corrects_from(bytes: [u8], last_start: Int, from: Int, position: Int, r
       later_ones_move(bytes, after, position, record, end, end)
     }
   } else {
-    salvaging.whole_is_sealed(bytes, from)
+    salvage_spec.whole_is_sealed(bytes, from)
     prove after[from..] == bytes[from..end] + after[end..]
-    sealing.is_found(record_at(bytes, from), after[end..])
+    seal_spec.is_found(record_at(bytes, from), after[end..])
     corrects_from(bytes, from, end, position, record)
   }
 }

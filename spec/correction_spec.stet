@@ -1,11 +1,11 @@
 // What a correction has to do to a catalogue, stated for the claims to refer to. Like
-// salvaging.stet, it isn't compiled, and shares nothing with the code that it judges.
+// salvage_spec.stet, it isn't compiled, and shares nothing with the code that it judges.
 
 part proofs/correcting
 
-import ./meaning
-import ./salvaging { end_of, first_reaching, is_whole, next_write, record_at }
-import ./sealing
+import ./record_spec
+import ./salvage_spec { end_of, first_reaching, is_whole, next_write, record_at }
+import ./seal_spec
 
 // A record that salvage gives, and where its write began.
 pub spec data Sheet { start: Int, record: List<u8> }
@@ -37,9 +37,9 @@ pub spec fn own_end(bytes: [u8], position: Int) -> Int {
 
 // The bytes, with the record's write in place of the one at this position.
 pub spec fn spliced(bytes: [u8], position: Int, record: [u8]) -> [u8] {
-  meaning.between(bytes, 0, position)
-    + sealing.sealed(record)
-    + meaning.between(bytes, own_end(bytes, position), bytes.size)
+  record_spec.between(bytes, 0, position)
+    + seal_spec.sealed(record)
+    + record_spec.between(bytes, own_end(bytes, position), bytes.size)
 }
 
 // The same sheets in the same order, but the one at this position has the record, and the later
@@ -77,7 +77,7 @@ pub spec fn is_clear(bytes: [u8], position: Int) -> Bool {
 
 // Away from damage, any record can take any other's place.
 pub proof fn clear_is_possible(bytes: [u8], position: Int, record: [u8]) {
-  require is_clear(bytes, position), meaning.is_record(record)
+  require is_clear(bytes, position), record_spec.is_record(record)
 
   claim is_possible(bytes, position, record)
 

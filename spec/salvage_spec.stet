@@ -1,16 +1,16 @@
 // What salvage finds in some bytes, stated a position at a time for the claims to refer to. Like
-// sealing.stet, it isn't compiled, and shares nothing with the code that it judges.
+// seal_spec.stet, it isn't compiled, and shares nothing with the code that it judges.
 
-import ./meaning
-import ./sealing
+import ./record_spec
+import ./seal_spec
 
 // Whether the checked reader would accept a write at this position.
 pub spec fn is_whole(bytes: [u8], start: Int) -> Bool {
-  0 <= start <= bytes.size and sealing.begins_sealed(bytes[start..])
+  0 <= start <= bytes.size and seal_spec.begins_sealed(bytes[start..])
 }
 
 pub spec fn record_at(bytes: [u8], start: Int) -> [u8] {
-  sealing.first_record(meaning.between(bytes, start, bytes.size))
+  seal_spec.first_record(record_spec.between(bytes, start, bytes.size))
 }
 
 pub spec fn end_of(bytes: [u8], start: Int) -> Int {
@@ -49,7 +49,7 @@ pub spec fn writes_left(bytes: [u8], last_start: Int, covered: Int) -> [u8] {
   if covered >= bytes.size { return [] }
   next = next_write(bytes, last_start, covered)
   if next > covered { return writes_left(bytes, last_start, next) }
-  sealing.sealed(record_at(bytes, next)) + writes_left(bytes, next, end_of(bytes, next))
+  seal_spec.sealed(record_at(bytes, next)) + writes_left(bytes, next, end_of(bytes, next))
 }
 
 // Whether the checked reader would get from here to the end with no refusal.
@@ -62,8 +62,11 @@ pub spec fn is_sound_from(bytes: [u8], start: Int) -> Bool {
 pub proof fn whole_is_sealed(bytes: [u8], start: Int) {
   require is_whole(bytes, start)
 
-  claim meaning.is_record(record_at(bytes, start))
-  claim bytes[start..end_of(bytes, start)] == sealing.sealed(record_at(bytes, start))
+  claim record_spec.is_record(record_at(bytes, start))
+  claim bytes[start..end_of(bytes, start)] == seal_spec.sealed(record_at(bytes, start))
 
-  meaning.cutting_keeps_the_table(bytes[start..][8..], meaning.record_size(bytes[start..][8..]))
+  record_spec.cutting_keeps_the_table(
+    bytes[start..][8..],
+    record_spec.record_size(bytes[start..][8..]),
+  )
 }

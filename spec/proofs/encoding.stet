@@ -1,6 +1,6 @@
-// Lemmas about encoding.stet's definitions. The first ones show that a record reads back.
+// Lemmas about specimen_spec.stet's definitions. The first ones show that a record reads back.
 
-part of encoding
+part of specimen_spec
 
 // What's below one limit is the start of what's below a higher one.
 pub proof fn parts_grow(contents: Contents, offset_width: Int, low: Int, high: Int) {
@@ -28,7 +28,7 @@ pub proof fn table_size(contents: Contents, offset_width: Int, limit: Int) {
 proof fn header_has_bit(contents: Contents, offset_width: Int, bit: Int) {
   require 0 <= bit < 200
 
-  claim meaning.is_set(header(contents, offset_width), bit) == has(contents, bit) by {
+  claim record_spec.is_set(header(contents, offset_width), bit) == has(contents, bit) by {
     cases bit % 8
   }
 }
@@ -37,20 +37,20 @@ proof fn has_its_header(contents: Contents) {
   spec bytes = record(contents)
   spec offset_width = width(values_below(contents, 200).size)
 
-  claim meaning.width(bytes) == offset_width and meaning.has_table(bytes)
-  claim every bit in 0..200 { meaning.is_set(bytes, bit) == has(contents, bit) }
+  claim record_spec.width(bytes) == offset_width and record_spec.has_table(bytes)
+  claim every bit in 0..200 { record_spec.is_set(bytes, bit) == has(contents, bit) }
   claim every limit in 0..=200 {
-    meaning.set_below(bytes, limit) == count_below(contents, limit)
+    record_spec.set_below(bytes, limit) == count_below(contents, limit)
   }
 
-  claim meaning.values_start(bytes) == 26 + table_below(contents, offset_width, 200).size
+  claim record_spec.values_start(bytes) == 26 + table_below(contents, offset_width, 200).size
 
-  prove every bit in 0..200 { meaning.is_set(bytes, bit) == has(contents, bit) } by {
+  prove every bit in 0..200 { record_spec.is_set(bytes, bit) == has(contents, bit) } by {
     header_has_bit(contents, offset_width, bit)
   }
 
   prove every limit in 0..=200 {
-    meaning.set_below(bytes, limit) == count_below(contents, limit)
+    record_spec.set_below(bytes, limit) == count_below(contents, limit)
   }
 
   table_size(contents, offset_width, 200)
@@ -59,7 +59,7 @@ proof fn has_its_header(contents: Contents) {
 proof fn has_its_boundary(contents: Contents, limit: Int) {
   require 0 <= limit <= 200, values_below(contents, 200).size < 1 << 56
 
-  claim meaning.boundary(record(contents), count_below(contents, limit))
+  claim record_spec.boundary(record(contents), count_below(contents, limit))
     == values_below(contents, limit).size
 
   if limit == 0 { return }
@@ -76,7 +76,7 @@ proof fn has_its_boundary(contents: Contents, limit: Int) {
 proof fn has_its_value(contents: Contents, bit: Int) {
   require 0 <= bit < 200, has(contents, bit), values_below(contents, 200).size < 1 << 56
 
-  claim meaning.value(record(contents), bit) == value(contents, bit)
+  claim record_spec.value(record(contents), bit) == value(contents, bit)
 
   has_its_header(contents)
   has_its_boundary(contents, bit + 1)
@@ -87,7 +87,7 @@ proof fn sizes_are_possible(contents: Contents, limit: Int) {
   require is_valid(contents), 0 <= limit <= 200, values_below(contents, 200).size < 1 << 56
 
   claim every place in 0..count_below(contents, limit) {
-    meaning.has_possible_size(record(contents), place)
+    record_spec.has_possible_size(record(contents), place)
   }
 
   if limit == 0 { return }
@@ -139,7 +139,8 @@ pub proof fn missing_ones_add_nothing(
 }
 
 pub proof fn bits_fix_the_header(contents: Contents, bytes: [u8]) {
-  require bytes.size >= 26, every bit in 0..200 { meaning.is_set(bytes, bit) == has(contents, bit) }
+  require bytes.size >= 26,
+    every bit in 0..200 { record_spec.is_set(bytes, bit) == has(contents, bit) }
 
   claim bytes[..26] == header(contents, bytes[25])
 
