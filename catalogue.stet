@@ -4,8 +4,8 @@
 
 must not panic
 
-import ./spec/record_spec
 import ./record { Damaged, Record }
+import ./spec/record_spec
 
 const prefetch_distance = 4096
 

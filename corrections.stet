@@ -2,13 +2,16 @@
 
 must not panic
 
-import ./spec/correction_spec
-import ./spec/specimen_spec
 import ./record { Record }
 import ./salvage { Salvage }
+import ./specimen { Specimen }
+import ./proofs/correction_lemmas
+import ./proofs/seal_lemmas
+import ./proofs/specimen_lemmas
+import ./spec/correction_spec
 import ./spec/salvage_spec
 import ./spec/seal_spec
-import ./specimen { Specimen }
+import ./spec/specimen_spec
 
 // Why a correction was refused.
 pub type NotCorrected = outside | no_record | other_record | entangled
@@ -59,16 +62,16 @@ internal fn correct(
   var write = List<u8>()
   specimen.write_checked(edit write)
   new_end = position + write.size
-  proof specimen_spec.reads_back(specimen.contents)
+  proof specimen_lemmas.reads_back(specimen.contents)
 
   if is_clear {
-    proof correction_spec.clear_is_possible(catalogue, position, record)
+    proof correction_lemmas.clear_is_possible(catalogue, position, record)
     catalogue.replace_range(position, end, write)
   } else {
     // The new write's bytes could complete a damaged write, or spoil one that the old bytes
     // completed. So it's tried on a copy first.
     corrected = catalogue[..position] + write + catalogue[end..]
-    proof seal_spec.is_found(record, catalogue[end..])
+    proof seal_lemmas.is_found(record, catalogue[end..])
     if not keeps_the_others(catalogue, corrected, position) { fail :entangled }
     catalogue = corrected
   }
@@ -109,7 +112,7 @@ fn find_place(catalogue: [u8], position: Size) -> Place? {
     prove if is_clear {
       correction_spec.is_sound_between(catalogue, 0, salvage.covered)
     } by {
-      correction_spec.sound_run_grows(catalogue, 0, start)
+      correction_lemmas.sound_run_grows(catalogue, 0, start)
     }
   }
 }

@@ -12,8 +12,8 @@
 // short could otherwise pass for a whole one with narrower offsets.
 
 import ./bitmap
-import ./spec/specimen_spec
 import ./spec/record_spec
+import ./spec/specimen_spec
 
 internal const width_at = bitmap.stored_size
 internal const header_size = width_at + 1

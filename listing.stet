@@ -23,8 +23,8 @@ pub inline fn Record.texts(self) -> Texts {
   claim result.walk.record.bytes == @bytes and result.walk.from == 0
   claim never allocates
 
-  proof bitmap.counts_stored_bits(@bytes, first_number_bit)
-  proof record_spec.boundaries_grow(
+  proof bitmap_lemmas.counts_stored_bits(@bytes, first_number_bit)
+  proof record_lemmas.boundaries_grow(
     @bytes,
     record_spec.set_below(@bytes, 120),
     record_spec.set_below(@bytes, 200),
@@ -48,7 +48,7 @@ pub inline fn Record.numbers(self) -> Numbers {
   claim result.walk.record.bytes == @bytes and result.walk.from == 120
   claim never allocates
 
-  proof bitmap.counts_stored_bits(@bytes, first_number_bit)
+  proof bitmap_lemmas.counts_stored_bits(@bytes, first_number_bit)
   place = @present.count_before(first_number_bit)
   start = boundary(@bytes, @width, place)
   Numbers {
@@ -134,12 +134,12 @@ inline fn Walk.step(edit self) -> (Int, Size, Size)? {
   prove every any_bit in 0..200 {
     @record.present.has(any_bit) == record_spec.is_set(@record.bytes, any_bit)
   } by {
-    bitmap.counts_stored_bits(@record.bytes, any_bit)
+    bitmap_lemmas.counts_stored_bits(@record.bytes, any_bit)
   }
 
   bit = try @bits.pop()
-  proof record_spec.clear_bits_add_nothing(@record.bytes, @from, bit)
-  proof record_spec.value_is_inside(@record.bytes, bit)
+  proof record_lemmas.clear_bits_add_nothing(@record.bytes, @from, bit)
+  proof record_lemmas.value_is_inside(@record.bytes, bit)
   start = @start
   @from = proof_only(bit + 1)
   @place += 1

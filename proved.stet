@@ -3,16 +3,20 @@ import crc
 import ./attributes { NumberAttribute, TextAttribute }
 import ./catalogue { Records }
 import ./checked { CheckedRecords, Refused }
-import ./spec/correction_spec
 import ./corrections { NotCorrected }
-import ./spec/specimen_spec
 import ./herbarium { correct, repair }
-import ./spec/record_spec
 import ./record { Damaged, NotUtf8, Record }
 import ./salvage { Salvage }
+import ./specimen { Specimen }
+import ./proofs/correction_lemmas
+import ./proofs/record_lemmas
+import ./proofs/seal_lemmas
+import ./proofs/specimen_lemmas
+import ./spec/correction_spec
+import ./spec/record_spec
 import ./spec/salvage_spec
 import ./spec/seal_spec
-import ./specimen { Specimen }
+import ./spec/specimen_spec
 
 // Every call that changes a specimen.
 pub type Change =
@@ -54,7 +58,7 @@ pub fn text_reads_back(changes: [Change], attribute: TextAttribute) -> Bool
   }
 
   bytes = specimen.encode()
-  proof specimen_spec.reads_back(specimen.contents)
+  proof specimen_lemmas.reads_back(specimen.contents)
   record = Record.read(bytes)
   record.text(attribute) == expected and record.has_text(attribute) == (expected is not none)
 }
@@ -80,8 +84,8 @@ pub fn number_reads_back(changes: [Change], attribute: NumberAttribute) -> Bool 
   }
 
   bytes = specimen.encode()
-  proof specimen_spec.reads_back(specimen.contents)
-  proof specimen_spec.number_reads_back(expected else 0)
+  proof specimen_lemmas.reads_back(specimen.contents)
+  proof specimen_lemmas.number_reads_back(expected else 0)
   record = Record.read(bytes)
   record.number(attribute) == expected and record.has_number(attribute) == (expected is not none)
 }
@@ -95,7 +99,7 @@ pub proof fn missing_attributes_cost_one_bit(specimen: Specimen) {
   claim specimen.encode().size
     == 200 / 8 + 1 + count * specimen_spec.width(values_size) + values_size
 
-  specimen_spec.table_size(specimen.contents, specimen_spec.width(values_size), 200)
+  specimen_lemmas.table_size(specimen.contents, specimen_spec.width(values_size), 200)
 }
 
 // A catalogue gives back the record of each specimen that was written to it, in turn, and then
@@ -117,8 +121,8 @@ pub fn catalogue_reads_back(specimens: [Specimen]) -> Bool fails Damaged {
     invariant bytes[records.position..] == records_from(specimens, at)
 
     encoded = specimen.encode()
-    proof specimen_spec.reads_back(specimen.contents)
-    proof record_spec.later_bytes_are_ignored(encoded, records_from(specimens, at + 1))
+    proof specimen_lemmas.reads_back(specimen.contents)
+    proof record_lemmas.later_bytes_are_ignored(encoded, records_from(specimens, at + 1))
     record = records.next() else return false
     if record.bytes != encoded { return false }
   }
@@ -142,7 +146,7 @@ pub fn refuses_when_cut_short(bytes: [u8], size: Size) -> Bool {
   claim result
 
   _ = Record.read(bytes) catch _ { return true }
-  proof record_spec.cutting_keeps_the_table(bytes, size)
+  proof record_lemmas.cutting_keeps_the_table(bytes, size)
   _ = Record.read(bytes[..size]) catch _ {
     _ = Record.read_first(bytes[..size]) catch _ { return true }
     return false
@@ -183,7 +187,7 @@ fn Entry.encode(self) -> List<u8> {
 
   match self {
     :specimen(specimen) => {
-      proof specimen_spec.reads_back(specimen.contents)
+      proof specimen_lemmas.reads_back(specimen.contents)
       specimen.encode()
     }
     :stored(record) => copy record.bytes
@@ -213,7 +217,7 @@ pub fn checked_catalogue_reads_back(entries: [Entry], later: [u8]) -> Bool fails
     invariant bytes[records.position..] == sealed_from(entries, at, later)
 
     encoded = entry.encode()
-    proof seal_spec.is_found(encoded, sealed_from(entries, at + 1, later))
+    proof seal_lemmas.is_found(encoded, sealed_from(entries, at + 1, later))
     record = records.next() else return false
     if record.bytes != encoded { return false }
   }
@@ -240,7 +244,7 @@ pub fn checked_refuses_a_changed_byte(record: Record, at: Size, byte: u8, later:
   if bytes[at] == byte { return true }
   bytes[at] = byte
   bytes.extend(later)
-  proof seal_spec.shows_changed_byte(record.bytes, at, byte, later)
+  proof seal_lemmas.shows_changed_byte(record.bytes, at, byte, later)
   is_refused_at_start(bytes)
 }
 
@@ -252,7 +256,7 @@ pub fn checked_refuses_a_cut_end(record: Record, kept: Size) -> Bool {
 
   var bytes = List<u8>()
   record.write_checked(edit bytes)
-  proof record_spec.cutting_keeps_the_table(record.bytes, max(kept - 8, 0))
+  proof record_lemmas.cutting_keeps_the_table(record.bytes, max(kept - 8, 0))
   is_refused_at_start(bytes[..kept])
 }
 
@@ -270,7 +274,7 @@ pub fn checked_cut_passes_only_by_chance(record: Record, kept: Size, later: [u8]
   var records = CheckedRecords(bytes)
   next = records.next() catch _ { return true }
   given = next else return false
-  proof seal_spec.equal_seals(given.bytes, record.bytes)
+  proof seal_lemmas.equal_seals(given.bytes, record.bytes)
   crc.crc32(0, given.bytes) == crc.crc32(0, record.bytes)
 }
 
@@ -292,7 +296,7 @@ pub fn salvage_loses_no_write(before: [u8], record: Record, later: [u8]) -> Bool
   record.write_checked(edit bytes)
   its_end = bytes.size
   bytes.extend(later)
-  proof seal_spec.is_found(record.bytes, later)
+  proof seal_lemmas.is_found(record.bytes, later)
   prove bytes[before.size..] == seal_spec.sealed(record.bytes) + later
 
   var salvage = Salvage(bytes), last_end = 0
@@ -370,7 +374,7 @@ pub fn repaired_reads_back(catalogue: [u8]) -> Bool fails Refused {
 
     salvaged = salvage.next() else return records.next() is none
     :record(start, record) = salvaged else continue
-    proof seal_spec.is_found(
+    proof seal_lemmas.is_found(
       record.bytes,
       salvage_spec.writes_left(catalogue, start, salvage.covered),
     )
@@ -421,7 +425,7 @@ pub fn correction_changes_one_sheet(
   (starts, before) = salvaged_sheets(catalogue)
   (_, after) = salvaged_sheets(bytes)
   index = starts.find(position) else return false
-  proof correction_spec.starts_rise(catalogue, 0, 0)
+  proof correction_lemmas.starts_rise(catalogue, 0, 0)
   var wanted = copy before
   wanted[index] = specimen.encode()
   after == wanted
@@ -497,10 +501,14 @@ pub fn correction_is_as_if_written(
   proof writes_are_sound(earlier, 0, [], rest)
   proof writes_are_sound(later, 0, head + seal_spec.sealed(wrong.bytes()), [])
   proof entry_is_record(wrong)
-  proof seal_spec.is_found(wrong.bytes(), tail)
+  proof seal_lemmas.is_found(wrong.bytes(), tail)
   prove bytes[head.size..] == rest
-  proof specimen_spec.reads_back(specimen.contents)
-  proof correction_spec.clear_is_possible(bytes, head.size, specimen_spec.record(specimen.contents))
+  proof specimen_lemmas.reads_back(specimen.contents)
+  proof correction_lemmas.clear_is_possible(
+    bytes,
+    head.size,
+    specimen_spec.record(specimen.contents),
+  )
   correct(edit bytes, head.size, wrong.encode(), specimen) == expected_end and bytes == expected
 }
 
@@ -531,12 +539,12 @@ proof fn writes_are_sound(entries: [Entry], at: Int, before: [u8], after: [u8]) 
   spec record = entries[at].bytes()
   spec rest = sealed_from(entries, at + 1, []) + after
   entry_is_record(entries[at])
-  seal_spec.is_found(record, rest)
+  seal_lemmas.is_found(record, rest)
   writes_are_sound(entries, at + 1, before + seal_spec.sealed(record), after)
 }
 
 proof fn entry_is_record(entry: Entry) {
   claim record_spec.is_record(entry.bytes())
 
-  if entry is :specimen(specimen) { specimen_spec.reads_back(specimen.contents) }
+  if entry is :specimen(specimen) { specimen_lemmas.reads_back(specimen.contents) }
 }

@@ -8,9 +8,11 @@ part listing
 import ./attributes { Bit, NumberAttribute, TextAttribute, attribute_count, first_number_bit }
 import ./bitmap { BitQueue, Bitmap }
 import ./layout { OffsetWidth, header_size, width_at }
-import ./spec/record_spec
 import ./offsets
 import ./seal
+import ./proofs/bitmap_lemmas
+import ./proofs/record_lemmas
+import ./spec/record_spec
 import ./spec/seal_spec
 
 // Why some bytes aren't a record.
@@ -61,8 +63,8 @@ pub inline fn Record.read_first(bytes: [u8]) -> Record fails Damaged {
   if bytes.size < header_size { fail :truncated }
   present = Bitmap.load(bytes)
   width = OffsetWidth.of(bytes[width_at]) else fail :bad_width
-  proof bitmap.counts_stored_bits(bytes, first_number_bit)
-  proof bitmap.counts_stored_bits(bytes, 199)
+  proof bitmap_lemmas.counts_stored_bits(bytes, first_number_bit)
+  proof bitmap_lemmas.counts_stored_bits(bytes, 199)
   count = present.count()
   text_count = present.count_before(first_number_bit)
   values_at = header_size + count * width
@@ -73,7 +75,7 @@ pub inline fn Record.read_first(bytes: [u8]) -> Record fails Damaged {
 
   size = values_at + boundary(bytes, width, count)
   if size > bytes.size { fail :truncated }
-  proof record_spec.cutting_keeps_the_table(bytes, size)
+  proof record_lemmas.cutting_keeps_the_table(bytes, size)
   Record { bytes: bytes[..size], present, width, values_at }
 }
 
@@ -112,7 +114,7 @@ pub fn Record.has_text(self, attribute: TextAttribute) -> Bool {
   claim result == record_spec.is_set(@bytes, Int(attribute))
   claim never allocates
 
-  proof bitmap.counts_stored_bits(@bytes, attribute.bit())
+  proof bitmap_lemmas.counts_stored_bits(@bytes, attribute.bit())
   @present.has(attribute.bit())
 }
 
@@ -121,7 +123,7 @@ pub fn Record.has_number(self, attribute: NumberAttribute) -> Bool {
   claim result == record_spec.is_set(@bytes, 120 + Int(attribute))
   claim never allocates
 
-  proof bitmap.counts_stored_bits(@bytes, attribute.bit())
+  proof bitmap_lemmas.counts_stored_bits(@bytes, attribute.bit())
   @present.has(attribute.bit())
 }
 
@@ -144,10 +146,10 @@ inline fn Record.find(self, bit: Bit) -> (Int, Int)? {
       and (bit < first_number_bit or 1 <= to - from <= 8)
   }
 
-  proof bitmap.counts_stored_bits(@bytes, bit)
+  proof bitmap_lemmas.counts_stored_bits(@bytes, bit)
   if not @present.has(bit) { return none }
   place = @present.count_before(bit)
-  proof record_spec.value_is_inside(@bytes, bit)
+  proof record_lemmas.value_is_inside(@bytes, bit)
   (@values_at + boundary(@bytes, @width, place), @values_at + boundary(@bytes, @width, place + 1))
 }
 

@@ -3,8 +3,9 @@
 must not panic
 
 import ./salvage { Salvage }
-import ./spec/salvage_spec
 import ./seal
+import ./proofs/salvage_lemmas
+import ./spec/salvage_spec
 
 // `was_needed` is whether `CheckedRecords` would refuse something in the catalogue. It can be true
 // with no losses, since two writes may share bytes.
@@ -61,7 +62,7 @@ internal fn repair(catalogue: [u8], edit output: List<u8>) -> Repair fails Nothi
       :record(start, record) => {
         // If it starts inside the last record, the checked reader would refuse the rest of it.
         if start < covered { was_needed = true }
-        proof salvage_spec.whole_is_sealed(catalogue, start)
+        proof salvage_lemmas.whole_is_sealed(catalogue, start)
         output.extend(catalogue[start..start + seal.size + record.bytes.size])
         kept += 1
       }

@@ -4,10 +4,10 @@
 must not panic
 
 import ./checked { Refused }
-import ./spec/record_spec
 import ./record { Record }
-import ./spec/salvage_spec
 import ./seal
+import ./spec/record_spec
+import ./spec/salvage_spec
 
 // A record comes with the position where its write began.
 pub type Salvaged = record(Size, Record) | stretch(Stretch)

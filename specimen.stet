@@ -4,11 +4,12 @@ must not panic
 
 import ./attributes { Bit, NumberAttribute, TextAttribute, attribute_count }
 import ./bitmap { Bitmap }
-import ./spec/specimen_spec { Contents }
 import ./layout { OffsetWidth, header_size, width_at }
 import ./seal
-import ./spec/seal_spec
 import ./values { Values, block_size }
+import ./proofs/specimen_lemmas
+import ./spec/seal_spec
+import ./spec/specimen_spec { Contents }
 
 // The header and a usual table fit in this many bytes, so one copy of a fixed size makes room for
 // them.
@@ -49,7 +50,7 @@ pub type Specimen {
 pub fn Specimen.new() -> Specimen {
   claim result.contents == specimen_spec.nothing()
 
-  proof specimen_spec.nothing_takes_no_room(200)
+  proof specimen_lemmas.nothing_takes_no_room(200)
   Specimen {
     present: Bitmap.empty(),
     values: Values.new(),
@@ -72,7 +73,7 @@ pub inline fn Specimen.set_text(edit self, attribute: TextAttribute, text: Str) 
     @values.put_text(proof_only(@slots[bit]), start, text.bytes)
   }
 
-  proof specimen_spec.one_change(@contents, bit, text.bytes, 200)
+  proof specimen_lemmas.one_change(@contents, bit, text.bytes, 200)
   @contents = proof_only(@contents.with_item_at(bit, text.bytes))
 }
 
@@ -85,7 +86,7 @@ pub inline fn Specimen.set_number(edit self, attribute: NumberAttribute, number:
   bit = attribute.bit()
   start = @make_room(bit, layout.number_size(number))
   @values.put_number(proof_only(@slots[bit]), start, number)
-  proof specimen_spec.one_change(@contents, bit, stored, 200)
+  proof specimen_lemmas.one_change(@contents, bit, stored, 200)
   @contents = proof_only(@contents.with_item_at(bit, stored))
 }
 
@@ -187,8 +188,8 @@ inline fn Specimen.append(self, width: OffsetWidth, edit output: List<u8>) {
         prove not has_bit(before, other - 64 * index)
       }
 
-      proof specimen_spec.missing_ones_add_nothing(@contents, width, done, bit)
-      proof specimen_spec.parts_grow(@contents, width, bit + 1, 200)
+      proof specimen_lemmas.missing_ones_add_nothing(@contents, width, done, bit)
+      proof specimen_lemmas.parts_grow(@contents, width, bit + 1, 200)
       @values.append_to(@slots[bit], edit output)
       layout.store_offset(edit output, offset_at, width, output.size - values_at)
       offset_at += width
@@ -201,7 +202,12 @@ inline fn Specimen.append(self, width: OffsetWidth, edit output: List<u8>) {
       prove not has_bit(word, other - 64 * index)
     }
 
-    proof specimen_spec.missing_ones_add_nothing(@contents, width, done, min(64 * index + 64, 200))
+    proof specimen_lemmas.missing_ones_add_nothing(
+      @contents,
+      width,
+      done,
+      min(64 * index + 64, 200),
+    )
     spec done = min(64 * index + 64, 200)
   }
 }
@@ -217,7 +223,7 @@ inline fn Specimen.append_head(self, width: OffsetWidth, edit output: List<u8>) 
   output.grow_to(values_at, 0)
   @present.store(edit output[start..])
   output[start + width_at] = u8(width)
-  proof specimen_spec.bits_fix_the_header(@contents, output[start..])
+  proof specimen_lemmas.bits_fix_the_header(@contents, output[start..])
   output.truncate(values_at)
 }
 
@@ -254,7 +260,7 @@ inline fn Specimen.make_room(edit self, bit: Bit, size: Size) -> Size {
   }
 
   spec room = @values.get(@slots[bit])
-  proof specimen_spec.one_change(@contents, bit, room, 200)
+  proof specimen_lemmas.one_change(@contents, bit, room, 200)
   @contents = proof_only(@contents.with_item_at(bit, room))
   start
 }
@@ -267,6 +273,6 @@ fn Specimen.remove(edit self, bit: Bit) {
   @values.remove(slot)
   for edit other in @slots { other -= u8(other > slot) }
   @present.remove(bit)
-  proof specimen_spec.one_change(@contents, bit, none, 200)
+  proof specimen_lemmas.one_change(@contents, bit, none, 200)
   @contents = proof_only(@contents.with_item_at(bit, none))
 }

@@ -4,9 +4,9 @@
 // `Size.max_items()` as 1 << 48. Otherwise a caller's own `must not panic` couldn't rely on them.
 must not panic
 
-import ./spec/specimen_spec
 import ./layout
 import ./spec/record_spec
+import ./spec/specimen_spec
 
 // A copy whose size varies takes branches that the processor often guesses wrongly. So a short
 // value is appended to the output as a whole block, and the excess is cut off.

@@ -1,10 +1,8 @@
 // What a correction has to do to a catalogue, stated for the claims to refer to. Like
 // salvage_spec.stet, it isn't compiled, and shares nothing with the code that it judges.
 
-part proofs/correcting
-
 import ./record_spec
-import ./salvage_spec { end_of, first_reaching, is_whole, next_write, record_at }
+import ./salvage_spec { end_of, is_whole, next_write, record_at }
 import ./seal_spec
 
 // A record that salvage gives, and where its write began.
@@ -73,13 +71,4 @@ pub spec fn is_clear(bytes: [u8], position: Int) -> Bool {
   is_sound_between(bytes, 0, position)
     and is_whole(bytes, position)
     and (end == bytes.size or is_whole(bytes, end))
-}
-
-// Away from damage, any record can take any other's place.
-pub proof fn clear_is_possible(bytes: [u8], position: Int, record: [u8]) {
-  require is_clear(bytes, position), record_spec.is_record(record)
-
-  claim is_possible(bytes, position, record)
-
-  corrects_from(bytes, 0, 0, position, record)
 }

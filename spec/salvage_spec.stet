@@ -58,15 +58,3 @@ pub spec fn is_sound_from(bytes: [u8], start: Int) -> Bool {
 
   start == bytes.size or (is_whole(bytes, start) and is_sound_from(bytes, end_of(bytes, start)))
 }
-
-pub proof fn whole_is_sealed(bytes: [u8], start: Int) {
-  require is_whole(bytes, start)
-
-  claim record_spec.is_record(record_at(bytes, start))
-  claim bytes[start..end_of(bytes, start)] == seal_spec.sealed(record_at(bytes, start))
-
-  record_spec.cutting_keeps_the_table(
-    bytes[start..][8..],
-    record_spec.record_size(bytes[start..][8..]),
-  )
-}

@@ -2,10 +2,6 @@
 // refer to. Like record_spec.stet, it isn't compiled, and shares nothing with the code that it
 // judges.
 
-part proofs/encoding
-
-import ./record_spec
-
 // For each of the 200 bits, that attribute's bytes, or none if it's missing.
 pub type Contents = List<List<u8>?>
 
@@ -105,33 +101,4 @@ pub spec fn low_bytes(number: Int, size: Int) -> [u8] {
 
   if size <= 0 { return [] }
   [u8(number.floor_mod(256))] + low_bytes(number.floor_div(256), size - 1)
-}
-
-// Read by the layout in record_spec.stet, the record has the contents that it was made from.
-pub proof fn reads_back(contents: Contents) {
-  require is_valid(contents), values_below(contents, 200).size < 1 << 56
-
-  spec bytes = record(contents)
-
-  claim record_spec.is_record(bytes)
-  claim every bit in 0..200 { record_spec.is_set(bytes, bit) == has(contents, bit) }
-  claim every bit in 0..200 {
-    if has(contents, bit) { record_spec.value(bytes, bit) == value(contents, bit) }
-  }
-
-  has_its_header(contents)
-  prove every bit in 0..200 {
-    if has(contents, bit) { record_spec.value(bytes, bit) == value(contents, bit) }
-  } by {
-    has_its_value(contents, bit)
-  }
-
-  sizes_are_possible(contents, 200)
-  has_its_boundary(contents, 200)
-}
-
-pub proof fn number_reads_back(number: Int) {
-  require -(1 << 63) <= number < 1 << 63
-
-  claim record_spec.twos_complement(number_bytes(number)) == number
 }

@@ -1,6 +1,40 @@
-// Lemmas about specimen_spec.stet's definitions. The first ones show that a record reads back.
+// Lemmas about the definitions in spec/specimen_spec.stet. The first ones show that a record reads
+// back.
 
-part of specimen_spec
+import ../spec/record_spec
+import ../spec/specimen_spec {
+  Contents, bitmap_byte, count_below, has, header, is_valid, nothing, number_bytes, record,
+  table_below, value, values_below, width,
+}
+
+// Read by the layout in record_spec.stet, the record has the contents that it was made from.
+pub proof fn reads_back(contents: Contents) {
+  require is_valid(contents), values_below(contents, 200).size < 1 << 56
+
+  spec bytes = record(contents)
+
+  claim record_spec.is_record(bytes)
+  claim every bit in 0..200 { record_spec.is_set(bytes, bit) == has(contents, bit) }
+  claim every bit in 0..200 {
+    if has(contents, bit) { record_spec.value(bytes, bit) == value(contents, bit) }
+  }
+
+  has_its_header(contents)
+  prove every bit in 0..200 {
+    if has(contents, bit) { record_spec.value(bytes, bit) == value(contents, bit) }
+  } by {
+    has_its_value(contents, bit)
+  }
+
+  sizes_are_possible(contents, 200)
+  has_its_boundary(contents, 200)
+}
+
+pub proof fn number_reads_back(number: Int) {
+  require -(1 << 63) <= number < 1 << 63
+
+  claim record_spec.twos_complement(number_bytes(number)) == number
+}
 
 // What's below one limit is the start of what's below a higher one.
 pub proof fn parts_grow(contents: Contents, offset_width: Int, low: Int, high: Int) {

@@ -1,6 +1,22 @@
-// Lemmas about the definitions in correction_spec.stet.
+// Lemmas about the definitions in spec/correction_spec.stet.
 
-part of correction_spec
+import ../spec/correction_spec {
+  corrected, has_sheet_at, is_clear, is_possible, is_sound_between, own_end, sheets_left, spliced,
+}
+import ../spec/record_spec
+import ../spec/salvage_spec { end_of, first_reaching, is_whole, next_write, record_at }
+import ../spec/seal_spec
+import ./salvage_lemmas
+import ./seal_lemmas
+
+// Away from damage, any record can take any other's place.
+pub proof fn clear_is_possible(bytes: [u8], position: Int, record: [u8]) {
+  require is_clear(bytes, position), record_spec.is_record(record)
+
+  claim is_possible(bytes, position, record)
+
+  corrects_from(bytes, 0, 0, position, record)
+}
 
 // The sound writes before the position are untouched, so salvage comes to the new one as it did to
 // the old.
@@ -22,7 +38,7 @@ proof fn corrects_from(bytes: [u8], last_start: Int, from: Int, position: Int, r
   spec growth = after.size - bytes.size
   prove own_end(bytes, position) == end_of(bytes, position)
   if from == position {
-    seal_spec.is_found(record, bytes[end..])
+    seal_lemmas.is_found(record, bytes[end..])
     prove after[position..] == seal_spec.sealed(record) + bytes[end..]
     prove after[end + growth..] == bytes[end..]
     if end < bytes.size {
@@ -33,9 +49,9 @@ proof fn corrects_from(bytes: [u8], last_start: Int, from: Int, position: Int, r
       later_ones_move(bytes, after, position, record, end, end)
     }
   } else {
-    salvage_spec.whole_is_sealed(bytes, from)
+    salvage_lemmas.whole_is_sealed(bytes, from)
     prove after[from..] == bytes[from..end] + after[end..]
-    seal_spec.is_found(record_at(bytes, from), after[end..])
+    seal_lemmas.is_found(record_at(bytes, from), after[end..])
     corrects_from(bytes, from, end, position, record)
   }
 }
