@@ -307,8 +307,8 @@ fn whole_size(catalogue: [u8]) -> Int {
 | That width, for each set bit | Where the attribute's value ends |
 | The rest | The values: UTF-8, or 1 to 8 bytes of two's complement |
 
-layout.stet has the details. An unchecked catalogue is just its records end to end. A checked one has
-a seal of 8 bytes before each, with a mark, the record's size and its CRC-32, as seal.stet describes.
+format/layout.stet has the details. An unchecked catalogue is just its records end to end. A checked one has
+a seal of 8 bytes before each, with a mark, the record's size and its CRC-32, as format/seal.stet describes.
 
 ## Speed
 timing/spreadsheet.stet times a million specimens of 6 to 12 attributes each, which take 163 MB in a
@@ -462,6 +462,6 @@ program that says `must not panic` can make every call, as test/strict_caller.sh
 - Which kind of `Damaged`, `Refused` or `NotCorrected` a refusal or a stretch gives, and which
   attribute a `NotUtf8` names.
 
-The tests also compare the writer and the reader with a slow version of the format in plain.tests,
+The tests also compare the writer and the reader with a slow version of the format in tests/plain.tests,
 and run the built code on a million specimens. The times above are measured, and no test holds the
 code to them.

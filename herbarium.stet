@@ -3,13 +3,13 @@
 pub module
 
 import ./attributes
-import ./catalogue
-import ./checked
+import ./checked_reader
 import ./corrections
 import ./record
 import ./repairs
 import ./salvage
 import ./specimen
+import ./unchecked_reader
 
 pub type TextAttribute = attributes.TextAttribute
 pub type NumberAttribute = attributes.NumberAttribute
@@ -19,9 +19,9 @@ pub type Texts = record.Texts
 pub type Numbers = record.Numbers
 pub type Damaged = record.Damaged
 pub type NotUtf8 = record.NotUtf8
-pub type Records = catalogue.Records
-pub type CheckedRecords = checked.CheckedRecords
-pub type Refused = checked.Refused
+pub type Records = unchecked_reader.Records
+pub type CheckedRecords = checked_reader.CheckedRecords
+pub type Refused = checked_reader.Refused
 pub type Salvage = salvage.Salvage
 pub type Salvaged = salvage.Salvaged
 pub type Stretch = salvage.Stretch

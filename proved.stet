@@ -1,13 +1,13 @@
 // Laws that involve more than one call. The package's users can't import this file.
 import crc
 import ./attributes { NumberAttribute, TextAttribute }
-import ./catalogue { Records }
-import ./checked { CheckedRecords, Refused }
+import ./checked_reader { CheckedRecords, Refused }
 import ./corrections { NotCorrected }
 import ./herbarium { correct, repair }
 import ./record { Damaged, NotUtf8, Record }
 import ./salvage { Salvage }
 import ./specimen { Specimen }
+import ./unchecked_reader { Records }
 import ./proofs/correction_lemmas
 import ./proofs/record_lemmas
 import ./proofs/seal_lemmas

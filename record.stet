@@ -6,10 +6,10 @@ must not panic
 part listing
 
 import ./attributes { Bit, NumberAttribute, TextAttribute, attribute_count, first_number_bit }
-import ./bitmap { BitQueue, Bitmap }
-import ./layout { OffsetWidth, header_size, width_at }
-import ./offsets
-import ./seal
+import ./format/bitmap { BitQueue, Bitmap }
+import ./format/layout { OffsetWidth, header_size, width_at }
+import ./format/offsets
+import ./format/seal
 import ./proofs/bitmap_lemmas
 import ./proofs/record_lemmas
 import ./spec/record_spec

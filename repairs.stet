@@ -3,7 +3,7 @@
 must not panic
 
 import ./salvage { Salvage }
-import ./seal
+import ./format/seal
 import ./proofs/salvage_lemmas
 import ./spec/salvage_spec
 

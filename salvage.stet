@@ -3,9 +3,9 @@
 
 must not panic
 
-import ./checked { Refused }
+import ./checked_reader { Refused }
 import ./record { Record }
-import ./seal
+import ./format/seal
 import ./spec/record_spec
 import ./spec/salvage_spec
 
@@ -49,7 +49,10 @@ pub Salvage is Iterator {
 
     // A whole write just here always comes first, so nothing that an undamaged catalogue's records
     // hold can be taken for a write.
-    record = checked.unseal_first(@bytes[@covered..]) catch refusal { return @recover(refusal) }
+    record = checked_reader.unseal_first(@bytes[@covered..]) catch refusal {
+      return @recover(refusal)
+    }
+
     @give(@covered, record)
   }
 }
@@ -100,7 +103,7 @@ fn find_write(bytes: [u8], from: Size, covered: Size) -> (Size, Record)? {
     prove first == bytes.size or (bytes[first] == 0xfe and bytes[first + 1] == 0xfd)
     prove first == bytes.size or appears_at(bytes[start..], seal.mark, first - start)
     start += try bytes[start..].find_bytes(seal.mark)
-    whole = checked.unseal_first(bytes[start..]) catch _ { none }
+    whole = checked_reader.unseal_first(bytes[start..]) catch _ { none }
     if whole is some(record) and start + seal.size + record.bytes.size > covered {
       return (start, record)
     }

@@ -3,10 +3,10 @@
 must not panic
 
 import ./attributes { Bit, NumberAttribute, TextAttribute, attribute_count }
-import ./bitmap { Bitmap }
-import ./layout { OffsetWidth, header_size, width_at }
-import ./seal
 import ./values { Values, block_size }
+import ./format/bitmap { Bitmap }
+import ./format/layout { OffsetWidth, header_size, width_at }
+import ./format/seal
 import ./proofs/specimen_lemmas
 import ./spec/seal_spec
 import ./spec/specimen_spec { Contents }

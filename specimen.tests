@@ -1,5 +1,5 @@
-import ./plain
-import ./steps { Step }
+import ./tests/plain
+import ./tests/steps { Step }
 
 test "the format, worked by hand" {
   var specimen = Specimen.new()

@@ -4,7 +4,7 @@
 // `Size.max_items()` as 1 << 48. Otherwise a caller's own `must not panic` couldn't rely on them.
 must not panic
 
-import ./layout
+import ./format/layout
 import ./spec/record_spec
 import ./spec/specimen_spec
 

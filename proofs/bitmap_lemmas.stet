@@ -1,7 +1,7 @@
 // Lemmas that tie a `Bitmap`'s words to the stored bits of spec/record_spec.stet.
 
 import ../attributes { Bit }
-import ../bitmap { Bitmap, stored_size }
+import ../format/bitmap { Bitmap, stored_size }
 import ../spec/record_spec
 
 // Counting with whole words gives the same answers as going through the stored bits one at a time.

@@ -1,4 +1,6 @@
-import ./specimen { Specimen }
+// What a caller gets back from an unchecked catalogue, whole or damaged.
+
+import herbarium { Record, Records, Specimen }
 import ./steps { Step }
 
 // Three records of 28 bytes each, with sheet counts of 1, 2 and 3.

@@ -1,8 +1,8 @@
 // Checks a record's table of offsets, which is most of the work of going through a catalogue.
 
 import masks
+import ../spec/record_spec
 import ./layout { NumberSize, OffsetWidth, header_size }
-import ./spec/record_spec
 
 // How many offsets the quick check looks at together.
 const lanes = 16
@@ -11,7 +11,7 @@ const lanes = 16
 const first_lanes: List<u16> = List.filled_by(lanes + 1, n => u16((1 << n) - 1))
 
 // Whether each of the `count` values has a possible size. The first `text_count` are texts.
-internal fn is_sound(bytes: [u8], width: OffsetWidth, count: Size, text_count: Size) -> Bool {
+pub fn is_sound(bytes: [u8], width: OffsetWidth, count: Size, text_count: Size) -> Bool {
   require header_size + count * width <= bytes.size
   proved require describes(bytes, width, count, text_count)
 
@@ -32,7 +32,7 @@ internal fn is_sound(bytes: [u8], width: OffsetWidth, count: Size, text_count: S
 
 // The same for a usual table, which has up to 16 offsets of one or two bytes. It has no loop, whose
 // length the processor would guess wrongly for most records. It returns false for any other table.
-internal inline fn is_usual_and_sound(
+pub inline fn is_usual_and_sound(
   bytes: [u8],
   width: OffsetWidth,
   count: Size,
@@ -81,7 +81,7 @@ inline fn lanes_are_sound(in_order: u16, number_sized: u16, count: Size, text_co
 }
 
 // Whether the width and the count of texts are those that the bytes give.
-internal spec fn describes(bytes: [u8], width: Int, count: Int, text_count: Int) -> Bool {
+pub spec fn describes(bytes: [u8], width: Int, count: Int, text_count: Int) -> Bool {
   width == record_spec.width(bytes)
     and text_count == record_spec.set_below(bytes, 120)
     and text_count <= count

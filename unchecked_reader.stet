@@ -1,6 +1,6 @@
 // Goes through records that were written one after another. They need nothing between them, since
 // each one's table says where it ends. But that can't show a cut record with more after it, as the
-// seals that checked.stet reads do.
+// seals that checked_reader.stet reads do.
 
 must not panic
 

@@ -13,15 +13,15 @@
 must not panic
 
 import crc
-import ./spec/seal_spec
+import ../spec/seal_spec
 
-internal const size = 8
+pub const size = 8
 
 // Neither byte occurs in UTF-8 or in blank storage. An unchecked record only begins with them if it
 // has a particular 14 of the first 16 attributes, and then the rest of the seal still has to match.
-internal const mark: [u8; 2] = [0xfe, 0xfd]
+pub const mark: [u8; 2] = [0xfe, 0xfd]
 
-internal inline fn of(record: [u8]) -> [u8; size] {
+pub inline fn of(record: [u8]) -> [u8; size] {
   claim result[..] == seal_spec.seal(record)
 
   length = u16(min(record.size, 0xffff)).le_bytes()

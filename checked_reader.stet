@@ -4,7 +4,7 @@
 must not panic
 
 import ./record { Record }
-import ./seal
+import ./format/seal
 import ./spec/seal_spec
 
 // Why a checked catalogue gave no record. A cut with more after it looks like any other change, so

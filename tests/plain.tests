@@ -1,7 +1,7 @@
 // A slow and obvious version of the format, for the real one to be tested against. It follows the
 // layout's description a bit and a byte at a time, and calls none of the package's code.
 
-import ./attributes { NumberAttribute, TextAttribute }
+import herbarium { NumberAttribute, TextAttribute }
 
 pub data Model {
   texts: Map<TextAttribute, Text> = Map(),

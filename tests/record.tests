@@ -1,5 +1,7 @@
+// What a caller gets from reading one record, whole or damaged.
+
+import herbarium { NotUtf8, NumberAttribute, Record, Specimen, TextAttribute }
 import ./plain { Model }
-import ./specimen { Specimen }
 import ./steps { Pair, Step }
 
 fn expect_reads_back(pair: Pair) {

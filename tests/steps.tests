@@ -1,8 +1,7 @@
 // Generated changes, which are made to a real specimen and to the plain model side by side.
 
-import ./attributes { NumberAttribute, TextAttribute }
+import herbarium { NumberAttribute, Specimen, TextAttribute }
 import ./plain { Model }
-import ./specimen { Specimen }
 
 // Steps often have to name the same attribute, so some choose among the few beside the edges of the
 // bitmap's words.

@@ -11,20 +11,20 @@
 // The width is stored, and not worked out from the record's length, since a record that was cut
 // short could otherwise pass for a whole one with narrower offsets.
 
+import ../spec/record_spec
+import ../spec/specimen_spec
 import ./bitmap
-import ./spec/record_spec
-import ./spec/specimen_spec
 
-internal const width_at = bitmap.stored_size
-internal const header_size = width_at + 1
+pub const width_at = bitmap.stored_size
+pub const header_size = width_at + 1
 
 // Seven bytes are enough for any size that memory can hold.
-internal type OffsetWidth = Int where 1 <= it <= 7
+pub type OffsetWidth = Int where 1 <= it <= 7
 
-internal type NumberSize = Int where 1 <= it <= 8
+pub type NumberSize = Int where 1 <= it <= 8
 
 // Returns the fewest bytes that can hold every offset into values of this total size.
-internal fn offset_width(size: Size) -> OffsetWidth {
+pub fn offset_width(size: Size) -> OffsetWidth {
   require size < 1 << 56
 
   claim result == specimen_spec.width(size)
@@ -33,14 +33,14 @@ internal fn offset_width(size: Size) -> OffsetWidth {
 }
 
 // Returns the fewest bytes that can hold the number with its sign.
-internal fn number_size(number: Int) -> NumberSize {
+pub fn number_size(number: Int) -> NumberSize {
   claim result == specimen_spec.number_size(number)
 
   magnitude = if number < 0 { ~number } else { number }
   magnitude.bit_width() / 8 + 1
 }
 
-internal inline fn store_offset(edit bytes: [u8], at: Size, width: OffsetWidth, offset: Size) {
+pub inline fn store_offset(edit bytes: [u8], at: Size, width: OffsetWidth, offset: Size) {
   require at + width <= bytes.size
   proved require specimen_spec.width(offset) <= width, offset < 1 << 56
 
@@ -58,7 +58,7 @@ internal inline fn store_offset(edit bytes: [u8], at: Size, width: OffsetWidth, 
 }
 
 // This stores all eight bytes, so the ones beyond the number's size have to be spare.
-internal inline fn store_number(edit bytes: [u8], at: Size, number: Int) {
+pub inline fn store_number(edit bytes: [u8], at: Size, number: Int) {
   require at + 8 <= bytes.size
 
   spec size = specimen_spec.number_size(number)
@@ -77,7 +77,7 @@ internal inline fn store_number(edit bytes: [u8], at: Size, number: Int) {
 // before the field. That needs no loop and no padding, since every field has at least the header
 // before it.
 
-internal fn load_offset(bytes: [u8], end: Int, width: OffsetWidth) -> Size {
+pub fn load_offset(bytes: [u8], end: Int, width: OffsetWidth) -> Size {
   require header_size <= end <= bytes.size
 
   claim result == little_endian(bytes[end - width..end])
@@ -85,7 +85,7 @@ internal fn load_offset(bytes: [u8], end: Int, width: OffsetWidth) -> Size {
   Int(bytes.load_le64(end - 8) >> (64 - 8 * width))
 }
 
-internal fn load_number(bytes: [u8], end: Int, size: NumberSize) -> Int {
+pub fn load_number(bytes: [u8], end: Int, size: NumberSize) -> Int {
   require header_size <= end <= bytes.size
 
   claim result == record_spec.twos_complement(bytes[end - size..end])
