@@ -2,14 +2,27 @@
 
 pub module
 
+must not panic
+
+// A function can't be given an alias as a type can, and a wrapper would lack its claims. So
+// `repair` and `correct` are declared in parts of this module.
+part correct, repair
+
 import ./attributes
 import ./checked_reader
-import ./corrections
 import ./record
-import ./repairs
 import ./salvage
 import ./specimen
 import ./unchecked_reader
+import ./format/seal
+import ./proofs/correction_lemmas
+import ./proofs/salvage_lemmas
+import ./proofs/seal_lemmas
+import ./proofs/specimen_lemmas
+import ./spec/correction_spec
+import ./spec/salvage_spec
+import ./spec/seal_spec
+import ./spec/specimen_spec
 
 pub type TextAttribute = attributes.TextAttribute
 pub type NumberAttribute = attributes.NumberAttribute
@@ -25,22 +38,3 @@ pub type Refused = checked_reader.Refused
 pub type Salvage = salvage.Salvage
 pub type Salvaged = salvage.Salvaged
 pub type Stretch = salvage.Stretch
-pub type Repair = repairs.Repair
-pub type Loss = repairs.Loss
-pub type NothingToKeep = repairs.NothingToKeep
-pub type NotCorrected = corrections.NotCorrected
-
-// Appends the write of each record that `Salvage` gives, unchanged and in order. If the catalogue
-// has bytes but no whole write, it fails and leaves the output as it was.
-pub fn repair(catalogue: [u8], edit output: List<u8>) -> Repair fails NothingToKeep {
-  repairs.repair(catalogue, edit output)
-}
-
-// Puts the specimen's checked write in place of the one that began at `position`, as
-// `CheckedRecords` or `Salvage` gave it, and returns where the new write ends. What follows moves
-// to suit. `expected` is a copy of the `bytes` of the record that you read there, and no other
-// record is ever replaced. If it fails, the catalogue is as it was.
-pub fn correct(edit catalogue: List<u8>, position: Int, expected: [u8], specimen: Specimen) -> Size
-    fails NotCorrected {
-  corrections.correct(edit catalogue, position, expected, specimen)
-}

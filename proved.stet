@@ -2,8 +2,7 @@
 import crc
 import ./attributes { NumberAttribute, TextAttribute }
 import ./checked_reader { CheckedRecords, Refused }
-import ./corrections { NotCorrected }
-import ./herbarium { correct, repair }
+import ./herbarium { NotCorrected, correct, repair }
 import ./record { Damaged, NotUtf8, Record }
 import ./salvage { Salvage }
 import ./specimen { Specimen }

@@ -1,17 +1,6 @@
 // Replaces one record in a checked catalogue, and leaves every other sheet and all damage as it is.
 
-must not panic
-
-import ./record { Record }
-import ./salvage { Salvage }
-import ./specimen { Specimen }
-import ./proofs/correction_lemmas
-import ./proofs/seal_lemmas
-import ./proofs/specimen_lemmas
-import ./spec/correction_spec
-import ./spec/salvage_spec
-import ./spec/seal_spec
-import ./spec/specimen_spec
+part of herbarium
 
 // Why a correction was refused.
 pub type NotCorrected = outside | no_record | other_record | entangled
@@ -36,12 +25,12 @@ NotCorrected is Shown {
 // affected by what they hold.
 data Place { record: Record, end: Size, is_clear: Bool }
 
-internal fn correct(
-  edit catalogue: List<u8>,
-  position: Int,
-  expected: [u8],
-  specimen: Specimen,
-) -> Size fails NotCorrected {
+// Puts the specimen's checked write in place of the one that began at `position`, as
+// `CheckedRecords` or `Salvage` gave it, and returns where the new write ends. What follows moves
+// to suit. `expected` is a copy of the `bytes` of the record that you read there, and no other
+// record is ever replaced. If it fails, the catalogue is as it was.
+pub fn correct(edit catalogue: List<u8>, position: Int, expected: [u8], specimen: Specimen) -> Size
+    fails NotCorrected {
   spec record = specimen_spec.record(specimen.contents)
   spec is_expected = salvage_spec.record_at(old catalogue, position) == expected
 

@@ -1,11 +1,6 @@
 // Copies what can be salvaged from a checked catalogue into a sound one, and reports what was lost.
 
-must not panic
-
-import ./salvage { Salvage }
-import ./format/seal
-import ./proofs/salvage_lemmas
-import ./spec/salvage_spec
+part of herbarium
 
 // `was_needed` is whether `CheckedRecords` would refuse something in the catalogue. It can be true
 // with no losses, since two writes may share bytes.
@@ -23,7 +18,9 @@ NothingToKeep is Shown {
   }
 }
 
-internal fn repair(catalogue: [u8], edit output: List<u8>) -> Repair fails NothingToKeep {
+// Appends the write of each record that `Salvage` gives, unchanged and in order. If the catalogue
+// has bytes but no whole write, it fails and leaves the output as it was.
+pub fn repair(catalogue: [u8], edit output: List<u8>) -> Repair fails NothingToKeep {
   spec writes = salvage_spec.writes_left(catalogue, 0, 0)
 
   claim fails
