@@ -360,7 +360,7 @@ spec/record_spec.stet says what some bytes mean, spec/specimen_spec.stet says wh
 spec/seal_spec.stet says what a checked catalogue adds, spec/salvage_spec.stet says what salvage finds in one, and
 spec/correction_spec.stet says what a correction does to one.
 
-**Writing and reading back.** These hold for any attributes and any size. proved.stet states most of
+**Writing and reading back.** These hold for any attributes and any size. laws/ states most of
 them by making the real calls.
 - After any series of setting, removing and clearing, a specimen's record is accepted, and each
   attribute reads back as it was last set, even if that's empty or zero. It's missing exactly when it
