@@ -12,7 +12,8 @@ import ./entries { Entry, catalogue_of }
 
 // Whatever the bytes and the position, a refused correction changes nothing. After any other,
 // salvage gives the records that it gave before, in the same order, but for exactly one. That's the
-// one whose write began at the position, and it's now the specimen's.
+// one whose write began at the position. It was the one that the caller expected to replace, and
+// it's now the specimen's.
 pub fn correction_changes_one_sheet(
   catalogue: [u8],
   position: Int,
@@ -31,28 +32,7 @@ pub fn correction_changes_one_sheet(
   proof correction_lemmas.starts_rise(catalogue, 0, 0)
   var wanted = copy before
   wanted[index] = specimen.encode()
-  after == wanted
-}
-
-// Whatever the bytes and the position, a correction costs no sheet but one that the caller
-// expected to replace. Salvage gives any other as before, at the same place in the order.
-pub fn correction_spares_the_unexpected(
-  catalogue: [u8],
-  position: Int,
-  expected: [u8],
-  specimen: Specimen,
-  index: Size,
-) -> Bool {
-  claim result
-  claim never panics
-  claim terminates
-
-  var bytes = copy catalogue
-  _ = correct(edit bytes, position, expected, specimen) catch _ { return bytes == catalogue }
-  (_, before) = salvaged_sheets(catalogue)
-  (_, after) = salvaged_sheets(bytes)
-  sheet = before.get(index) else return true
-  sheet == expected or after.get(index) == sheet
+  before[index] == expected and after == wanted
 }
 
 // In an undamaged catalogue, any sheet that's expected can be corrected to any specimen. The bytes
@@ -69,12 +49,12 @@ pub fn correction_is_as_if_written(
 
   head = catalogue_of(earlier)
   tail = catalogue_of(later)
-  var bytes = copy head, expected = copy head
+  var bytes = copy head, rewritten = copy head
   wrong.write_checked(edit bytes)
   bytes.extend(tail)
-  specimen.write_checked(edit expected)
-  expected_end = expected.size
-  expected.extend(tail)
+  specimen.write_checked(edit rewritten)
+  new_end = rewritten.size
+  rewritten.extend(tail)
 
   spec rest = seal_spec.sealed(wrong.bytes()) + tail
   proof entry_lemmas.writes_are_sound(earlier, 0, [], rest)
@@ -88,7 +68,7 @@ pub fn correction_is_as_if_written(
     head.size,
     specimen_spec.record(specimen.contents),
   )
-  correct(edit bytes, head.size, wrong.encode(), specimen) == expected_end and bytes == expected
+  correct(edit bytes, head.size, wrong.encode(), specimen) == new_end and bytes == rewritten
 }
 
 // Returns the records that salvage gives, and where their writes began.
