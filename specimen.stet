@@ -3,7 +3,7 @@
 must not panic
 
 import ./attributes { Bit, NumberAttribute, TextAttribute, attribute_count }
-import ./values { Values, block_size }
+import ./values { Value, Values, block_size }
 import ./format/bitmap { Bitmap }
 import ./format/layout { OffsetWidth, header_size, width_at }
 import ./format/seal
@@ -63,18 +63,7 @@ pub fn Specimen.new() -> Specimen {
 pub inline fn Specimen.set_text(edit self, attribute: TextAttribute, text: Str) {
   claim @contents == (old @contents).with_item_at(Int(attribute), text.bytes)
 
-  bit = attribute.bit()
-  if not @present.has(bit) and not @values.has_room(text.size) {
-    @present.add(bit)
-    @slots[bit] = u8(@values.count())
-    @values.grow_by_text(text.bytes)
-  } else {
-    start = @make_room(bit, text.size)
-    @values.put_text(proof_only(@slots[bit]), start, text.bytes)
-  }
-
-  proof specimen_lemmas.one_change(@contents, bit, text.bytes, 200)
-  @contents = proof_only(@contents.with_item_at(bit, text.bytes))
+  @set(attribute.bit(), :text(text.bytes))
 }
 
 // Sets an attribute, in place of any value that it had. Zero counts as a value.
@@ -83,11 +72,7 @@ pub inline fn Specimen.set_number(edit self, attribute: NumberAttribute, number:
 
   claim @contents == (old @contents).with_item_at(120 + Int(attribute), stored)
 
-  bit = attribute.bit()
-  start = @make_room(bit, layout.number_size(number))
-  @values.put_number(proof_only(@slots[bit]), start, number)
-  proof specimen_lemmas.one_change(@contents, bit, stored, 200)
-  @contents = proof_only(@contents.with_item_at(bit, stored))
+  @set(attribute.bit(), :number(number))
 }
 
 // Makes an attribute missing, if it isn't already.
@@ -244,25 +229,21 @@ spec fn is_written(
     and output[values_at..] == specimen_spec.values_below(contents, done)
 }
 
-// Gives the attribute a new value of this size, and returns where its bytes have to go.
-inline fn Specimen.make_room(edit self, bit: Bit, size: Size) -> Size {
-  proved require size <= 1 << 48, bit < 120 or 1 <= size <= 8
+inline fn Specimen.set(edit self, bit: Bit, value: Value) {
+  proved require bit < 120 or value is :number(_)
 
-  claim @contents == (old @contents).with_item_at(bit, @values.get(@slots[bit]))
-  claim @values.is_newest(@slots[bit], result, size)
+  claim @contents == (old @contents).with_item_at(bit, value.stored())
 
-  start = if @present.has(bit) {
-    @values.renew(@slots[bit], size)
+  if @present.has(bit) {
+    @values.renew(@slots[bit], value)
   } else {
     @present.add(bit)
     @slots[bit] = u8(@values.count())
-    @values.add(size)
+    @values.add(value)
   }
 
-  spec room = @values.get(@slots[bit])
-  proof specimen_lemmas.one_change(@contents, bit, room, 200)
-  @contents = proof_only(@contents.with_item_at(bit, room))
-  start
+  proof specimen_lemmas.one_change(@contents, bit, value.stored(), 200)
+  @contents = proof_only(@contents.with_item_at(bit, value.stored()))
 }
 
 fn Specimen.remove(edit self, bit: Bit) {

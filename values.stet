@@ -1,9 +1,10 @@
 // Holds a specimen's values in one buffer, each under a slot number, while it's being filled in.
 
-// The `proved require` lines here and in specimen.stet call no ordinary code, so they spell out
-// `Size.max_items()` as 1 << 48. Otherwise a caller's own `must not panic` couldn't rely on them.
+// The `proved require` lines here and in specimen.stet call no ordinary code. Otherwise a caller's
+// own `must not panic` couldn't rely on them.
 must not panic
 
+import hint
 import ./format/layout
 import ./spec/record_spec
 import ./spec/specimen_spec
@@ -19,6 +20,12 @@ const max_spare = 1024
 // Growing takes enough extra that a typical specimen only has to grow once.
 const extra_room = 6 * block_size
 const extra_slots = 12
+
+// A buffer that has shrunk has to grow for its next value. With this much spare capacity, one of up
+// to two blocks doesn't make it allocate again.
+const spare_after_shrinking = 2 * block_size + extra_room
+
+internal type Value = text([u8]) | number(Int)
 
 // Where a slot's value is in `bytes`.
 type Span { start: Size, size: Size }
@@ -49,10 +56,6 @@ internal fn Values.count(self) -> Size { @spans.size }
 
 internal fn Values.total_size(self) -> Size { @used - @wasted }
 
-internal inline fn Values.has_room(self, size: Size) -> Bool {
-  @used + size + block_size <= @bytes.size
-}
-
 // Removes every slot, and keeps the buffer's capacity.
 internal inline fn Values.clear(edit self) {
   claim @count() == 0 and @total_size() == 0
@@ -63,55 +66,34 @@ internal inline fn Values.clear(edit self) {
   if @bytes.size > max_spare { @bytes.truncate(max_spare) }
 }
 
-// Adds a slot with room for a value of this size, and returns where its bytes have to go.
-internal inline fn Values.add(edit self, size: Size) -> Size {
-  proved require size <= 1 << 48
+// Adds a slot for the value, after the others.
+internal inline fn Values.add(edit self, value: Value) {
+  spec slot = (old self).count()
 
-  claim @count() == (old self).count() + 1 and @total_size() == (old self).total_size() + size
-  claim @is_newest((old self).count(), result, size) and @keeps(old self, (old self).count())
+  claim @count() == slot + 1 and @total_size() == (old self).total_size() + value.stored().size
+  claim @get(slot) == value.stored() and @keeps(old self, slot)
   claim if (old self).is_compact() { @is_compact() }
 
-  @reserve(size)
-  start = @used
-  @used += size
-  @spans.push(Span { start, size })
-  start
+  span = @store(value)
+  @used = span.start + span.size
+  @spans.push(span)
 }
 
-// Adds a slot for a text that there's no room for. `add` would fill the room with zeros first,
-// which slows down a specimen that gets a long text after each `clear`.
-internal fn Values.grow_by_text(edit self, text: [u8]) {
-  claim @count() == (old self).count() + 1 and @total_size() == (old self).total_size() + text.size
-  claim @get((old self).count()) == text and @keeps(old self, (old self).count())
-  claim @is_compact()
-
-  if @wasted > @total_size() { @drop_waste() }
-  @bytes.truncate(@used)
-  @bytes.reserve(text.size + extra_room)
-  @bytes.extend(text)
-  @bytes.grow_by(extra_room, 0)
-  @spans.reserve(extra_slots)
-  @spans.push(Span { start: @used, size: text.size })
-  @used += text.size
-}
-
-// The same as `add`, but the room takes the place of a slot's value.
-internal fn Values.renew(edit self, slot: u8, size: Size) -> Size {
-  proved require slot < @spans.size, size <= 1 << 48
+// The same as `add`, but the value takes the place of a slot's old one.
+internal inline fn Values.renew(edit self, slot: u8, value: Value) {
+  proved require slot < @spans.size
 
   claim @count() == (old self).count()
-  claim @total_size() == (old self).total_size() - (old self).get(slot).size + size
-  claim @is_newest(slot, result, size) and @keeps(old self, slot)
+  claim @total_size() == (old self).total_size() - (old self).get(slot).size + value.stored().size
+  claim @get(slot) == value.stored() and @keeps(old self, slot)
   claim @is_compact()
 
   // The old value is given up first, so that its memory can go to the new one.
   @wasted += replace(edit @spans[slot].size, 0)
-  if @is_too_large_for(@total_size() + size) { @drop_waste() }
-  @reserve(size)
-  start = @used
-  @used += size
-  @spans[slot] = Span { start, size }
-  start
+  if @is_too_large_for(@total_size() + value.size()) { @shrink_to_values() }
+  span = @store(value)
+  @used = span.start + span.size
+  @spans[slot] = span
 }
 
 // Each later slot moves down by one.
@@ -125,27 +107,7 @@ internal fn Values.remove(edit self, slot: u8) {
   }
 
   @wasted += @spans.remove(slot).size
-  if @is_too_large_for(@total_size()) { @drop_waste() }
-}
-
-// Fills in the room that was just made.
-internal inline fn Values.put_text(edit self, slot: ProofOnly<Int>, start: Size, text: [u8]) {
-  proved require @is_newest(slot, start, text.size)
-
-  claim @count() == (old self).count() and @total_size() == (old self).total_size()
-  claim @get(slot) == text and @keeps(old self, slot)
-
-  copy_text(text, edit @bytes[start..start + text.size])
-}
-
-// The same for a number. Its unwanted high bytes fall among the spare ones.
-internal inline fn Values.put_number(edit self, slot: ProofOnly<Int>, start: Size, number: Int) {
-  proved require @is_newest(slot, start, specimen_spec.number_size(number))
-
-  claim @count() == (old self).count() and @total_size() == (old self).total_size()
-  claim @get(slot) == specimen_spec.number_bytes(number) and @keeps(old self, slot)
-
-  layout.store_number(edit @bytes, start, number)
+  if @is_too_large_for(@total_size()) { @shrink_to_values() }
 }
 
 internal inline fn Values.append_to(self, slot: u8, edit output: List<u8>) {
@@ -164,33 +126,66 @@ internal inline fn Values.append_to(self, slot: u8, edit output: List<u8>) {
   output.truncate(end)
 }
 
-inline fn Values.reserve(edit self, size: Size) {
-  proved require size <= 1 << 48
+// Puts a value straight after the used bytes, and returns where it lies. It has no slot yet.
+inline fn Values.store(edit self, value: Value) -> Span {
+  // This claim and `grow_with`'s first are kept short, so that the compiler can drop the guards
+  // that follow. With those, encoding is about 5% slower.
+  claim result.start == @used and @used + result.size + block_size <= @bytes.size
+  claim @bytes[@used..@used + result.size] == value.stored() and @has_values_of(old self)
+  claim @bytes.size <= max(old @bytes.size, 2 * @total_size() + result.size + extra_room)
 
-  claim @used + size + block_size <= @bytes.size and @has_values_of(old self)
-  claim @bytes.size <= max(old @bytes.size, 2 * @total_size() + size + extra_room)
+  size = value.size()
+  if not @has_room(size) {
+    @grow_with(value, size)
+    return Span { start: @used, size }
+  }
 
-  if not @has_room(size) { @grow(size) }
+  // A number's unwanted high bytes fall among the spare ones.
+  start = @used
+  match value {
+    :text(text) => copy_text(text, edit @bytes[start..start + size])
+    :number(number) => layout.store_number(edit @bytes, start, number)
+  }
+
+  Span { start, size }
 }
 
-fn Values.grow(edit self, size: Size) {
-  proved require size <= 1 << 48
+inline fn Values.has_room(self, size: Size) -> Bool { @used + size + block_size <= @bytes.size }
 
-  claim @used + size + block_size <= @bytes.size and @has_values_of(old self)
-  claim @bytes.size <= max(old @bytes.size, 2 * @total_size() + size + extra_room)
+// Grows by the value and some extra room. Filling the value's own room with zeros first would slow
+// down a specimen that gets a long text after each `clear`.
+fn Values.grow_with(edit self, value: Value, size: Size) {
+  proved require size == value.stored().size
 
-  if @wasted > @total_size() { @drop_waste() }
+  claim @used + size + block_size <= @bytes.size
+  claim @has_values_of(old self) and @used <= 2 * @total_size()
+  claim @bytes.size == @used + size + extra_room and @bytes[@used..@used + size] == value.stored()
+
+  // This seldom runs, and would otherwise be copied into each call that sets an attribute.
+  hint.no_inline()
+  if @wasted > @total_size() { @shrink_to_values() }
+  @bytes.truncate(@used)
+  @bytes.reserve(size + extra_room)
+  match value {
+    :text(text) => @bytes.extend(text)
+    :number(number) => {
+      @bytes.grow_by(8, 0)
+      layout.store_number(edit @bytes, @used, number)
+    }
+  }
+
   @bytes.grow_to(@used + size + extra_room, 0)
   @spans.reserve(extra_slots)
 }
 
 fn Values.is_too_large_for(self, total: Size) -> Bool { @bytes.size > 2 * total + max_spare }
 
-fn Values.drop_waste(edit self) {
+// Moves the values to a new buffer, which has neither the old one's waste nor its spare room.
+fn Values.shrink_to_values(edit self) {
   claim @has_values_of(old self) and @bytes.size == @total_size() + block_size
 
   var kept = List<u8>()
-  kept.reserve(@total_size() + 8 * block_size)
+  kept.reserve(@total_size() + spare_after_shrinking)
   for at, edit span in @spans {
     invariant kept.size == (old @spans)[..at].sum(each => each.size)
     invariant every slot in 0..at {
@@ -206,6 +201,15 @@ fn Values.drop_waste(edit self) {
   @wasted = 0
   kept.grow_by(block_size, 0)
   @bytes = kept
+}
+
+inline fn Value.size(self) -> Size {
+  claim result == @stored().size
+
+  match self {
+    :text(text) => text.size
+    :number(number) => layout.number_size(number)
+  }
 }
 
 // A block can't be copied from a caller's text, which has no bytes to spare. But four overlapping
@@ -229,20 +233,19 @@ inline fn copy_text(from: [u8], edit to: [u8]) {
 
 // The rest of this file is only for the proofs.
 
+internal spec fn Value.stored(self) -> [u8] {
+  match self {
+    :text(text) => text
+    :number(number) => specimen_spec.number_bytes(number)
+  }
+}
+
 internal spec fn Values.get(self, slot: Int) -> [u8] {
   span = @spans.get(slot) else return []
   record_spec.between(@bytes, span.start, span.start + span.size)
 }
 
 internal spec fn Values.is_compact(self) -> Bool { @bytes.size <= 2 * @total_size() + max_spare }
-
-// Whether the slot's value lies here, after all the others.
-internal spec fn Values.is_newest(self, slot: Int, start: Int, size: Int) -> Bool {
-  0 <= slot < @spans.size
-    and @spans[slot].start == start
-    and @spans[slot].size == size
-    and every other, span in @spans { other == slot or span.start + span.size <= start }
-}
 
 // Whether each of the earlier slots has the value that it had, apart from one.
 internal spec fn Values.keeps(self, earlier: Values, changed: Int) -> Bool {
