@@ -46,7 +46,7 @@ fn main() {
   report = repair(damaged, edit catalogue)
   Console.print("Kept {report.kept} records, and left out {report.losses.size} stretches")
 
-  // Go on appending.
+  // This appends a sample sheet. For a real catalogue, take out the next three lines.
   var specimen = Specimen.new()
   specimen.set_text(:barcode, "UPS1000")
   specimen.write_checked(edit catalogue)

@@ -4,9 +4,11 @@ import herbarium { NothingToKeep, Specimen }
 import server/scenarios {
   CommandResult, check_concurrent, main_host, read_file_bytes, run_command, write_file,
 }
+import system { FakeLog, FakeStdout }
 import tasks
 import ../examples/append
 import ../examples/correct
+import ../examples/query
 import ../examples/recover
 import ./given { losses_among, salvage_all, sheets_among }
 import ./samples {
@@ -20,13 +22,20 @@ test "README.md shows each program just as it's tested" {
   shown = readme.utf8_lossy()
   for (_, source) in examples {
     // From outside, the package has a longer name, which sorts after io.
-    outside = source.utf8_lossy()
-      .replace("import io\n", "")
-      .replace("import herbarium", "import io\nimport local/herbarium")
-    expect shown.contains("```stet\n{outside}```")
+    inside = source.utf8_lossy()
+    io_line = if inside.contains("import io\n") { "import io\n" } else { "" }
+    rest = inside.replace("import io\n", "").replace("import herbarium", "import local/herbarium")
+    expect shown.contains("```stet\n{io_line}{rest}```")
   }
 
-  expect shown.count("import io\n") == examples.size
+  expect shown.count("fn main()") == examples.size
+}
+
+test "the first program prints what README.md says" {
+  var stdout = FakeStdout.new()
+  code = with Console = edit stdout, Log = FakeLog.new() { query.main() }
+  expect code == 0
+  expect readme.utf8_lossy().contains("```text\n{stdout.out.utf8_lossy()}```")
 }
 
 type Program = append | correct | recover
