@@ -4,7 +4,6 @@
 // own `must not panic` couldn't rely on them.
 must not panic
 
-import hint
 import ./format/layout
 import ./spec/record_spec
 import ./spec/specimen_spec
@@ -161,8 +160,6 @@ fn Values.grow_with(edit self, value: Value, size: Size) {
   claim @has_values_of(old self) and @used <= 2 * @total_size()
   claim @bytes.size == @used + size + extra_room and @bytes[@used..@used + size] == value.stored()
 
-  // This seldom runs, and would otherwise be copied into each call that sets an attribute.
-  hint.no_inline()
   if @wasted > @total_size() { @shrink_to_values() }
   @bytes.truncate(@used)
   @bytes.reserve(size + extra_room)
