@@ -151,8 +151,9 @@ inline fn Values.store(edit self, value: Value) -> Span {
 
 inline fn Values.has_room(self, size: Size) -> Bool { @used + size + block_size <= @bytes.size }
 
-// Grows by the value and some extra room. Filling the value's own room with zeros first would slow
-// down a specimen that gets a long text after each `clear`.
+// Grows by the value and some extra room. A text is appended, since filling its room with zeros
+// first would slow down a specimen that gets a long text after each `clear`. A number is stored
+// over the zeros, which saves a separate `reserve`.
 fn Values.grow_with(edit self, value: Value, size: Size) {
   proved require size == value.stored().size
 
@@ -162,16 +163,18 @@ fn Values.grow_with(edit self, value: Value, size: Size) {
 
   if @wasted > @total_size() { @shrink_to_values() }
   @bytes.truncate(@used)
-  @bytes.reserve(size + extra_room)
   match value {
-    :text(text) => @bytes.extend(text)
+    :text(text) => {
+      @bytes.reserve(size + extra_room)
+      @bytes.extend(text)
+      @bytes.grow_to(@used + size + extra_room, 0)
+    }
     :number(number) => {
-      @bytes.grow_by(8, 0)
+      @bytes.grow_to(@used + size + extra_room, 0)
       layout.store_number(edit @bytes, @used, number)
     }
   }
 
-  @bytes.grow_to(@used + size + extra_room, 0)
   @spans.reserve(extra_slots)
 }
 
