@@ -257,6 +257,8 @@ stet needs src/main.stet --fix
 stet build && tmp/main
 ```
 
+To run another on the same catalogue, put it in the same src/main.stet, and run both lines again.
+
 ### Appending a sheet, and taking turns
 This program appends a sheet whose barcode is UPS1001:
 
