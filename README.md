@@ -483,6 +483,8 @@ each.
 Asking each record for all 200 attributes takes four times as long as listing the ones that it has.
 Checking is quickest for a record with up to 16 attributes and under 64 KB of values.
 
+timing/filling.stet times a program that starts a new `Specimen` for each sheet.
+
 timing/recovery.stet times salvage and repair. Its argument is how many MB are built to be slow.
 
 | Catalogue | Salvage | Repair |

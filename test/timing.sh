@@ -11,6 +11,7 @@ build_and_run() {
 
 build_and_run timing/million.stet --dev
 build_and_run timing/spreadsheet.stet --dev
+build_and_run timing/filling.stet --dev
 
 # These two have time limits, and a development build takes up to a hundred times as long.
 build_and_run timing/correction.stet
