@@ -153,6 +153,8 @@ The proofs assume the claims of Stet's own library, and don't cover running out 
 - Opening a record and reading one attribute doesn't go through the other values.
 - A specimen that's changed over and over stays in bounded memory, and a copy doesn't get its spare
   capacity.
+- Filling in and writing a specimen, whether it's new or reused, takes no more than a set count of
+  instructions. That test needs valgrind and a processor with AVX2, and is skipped without them.
 - The three file programs below lose no sheet or saved stretch. They're run at once on a simulated
   machine, through kills, power cuts and disk faults, and on a real file of a million sheets.
 - The compiler refuses a program that would be left with a reader, a `Salvage` or a `texts()` that
@@ -483,7 +485,8 @@ each.
 Asking each record for all 200 attributes takes four times as long as listing the ones that it has.
 Checking is quickest for a record with up to 16 attributes and under 64 KB of values.
 
-timing/filling.stet times a program that starts a new `Specimen` for each sheet.
+timing/filling.stet times each way of filling in sheets: starting a new `Specimen` for each, clearing
+one, or replacing its values.
 
 timing/recovery.stet times salvage and repair. Its argument is how many MB are built to be slow.
 

@@ -23,7 +23,15 @@ at_most() {
   [ "$count" -le "$limit" ] || status=1
 }
 
+# Each limit is 3% over a count that the job has had.
 at_most 647 new_text_first
 at_most 625 new_number_first
 at_most 813 new_three_values
+at_most 1300 new_eight_values
+at_most 2583 new_long_text
+at_most 396 cleared_two_values
+at_most 967 cleared_eight_values
+at_most 1894 cleared_long_text
+at_most 1460 replaced_eight_values
+at_most 2801 replaced_long_text
 exit $status
