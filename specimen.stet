@@ -3,7 +3,7 @@
 must not panic
 
 import ./attributes { Bit, NumberAttribute, TextAttribute, attribute_count }
-import ./values { Value, Values, block_size }
+import ./values { Value, Values, block_size, with_capacity }
 import ./format/bitmap { Bitmap }
 import ./format/layout { OffsetWidth, header_size, width_at }
 import ./format/seal
@@ -102,8 +102,8 @@ pub inline fn Specimen.clear(edit self) {
 pub fn Specimen.encode(self) -> List<u8> {
   claim result == specimen_spec.record(@contents)
 
-  var bytes = List<u8>()
-  bytes.reserve_exact(max(@table_end(@width()) + @values.total_size() + block_size, head_size))
+  room = max(@table_end(@width()) + @values.total_size() + block_size, head_size)
+  var bytes = with_capacity<u8>(room)
   @write(edit bytes)
   bytes
 }

@@ -151,30 +151,28 @@ inline fn Values.store(edit self, value: Value) -> Span {
 
 inline fn Values.has_room(self, size: Size) -> Bool { @used + size + block_size <= @bytes.size }
 
-// Grows by the value and some extra room. A text is appended, since filling its room with zeros
-// first would slow down a specimen that gets a long text after each `clear`. A number is stored
-// over the zeros, which saves a separate `reserve`.
+// Grows by the value and some extra room. This isn't `inline`, since a copy in each call that sets
+// an attribute slows down a specimen that's reused.
 fn Values.grow_with(edit self, value: Value, size: Size) {
   proved require size == value.stored().size
 
-  claim @used + size + block_size <= @bytes.size
+  claim @used + size + block_size <= @bytes.size and @spans.size == old @spans.size
   claim @has_values_of(old self) and @used <= 2 * @total_size()
   claim @bytes.size == @used + size + extra_room and @bytes[@used..@used + size] == value.stored()
 
-  if @wasted > @total_size() { @shrink_to_values() }
-  @bytes.truncate(@used)
-  match value {
-    :text(text) => {
-      @bytes.reserve(size + extra_room)
-      @bytes.extend(text)
-      @bytes.grow_to(@used + size + extra_room, 0)
-    }
-    :number(number) => {
-      @bytes.grow_to(@used + size + extra_room, 0)
-      layout.store_number(edit @bytes, @used, number)
-    }
+  // Every new specimen grows for its first value, and that's much of what a small one costs. It has
+  // nothing to keep, so it gets new lists, which is quicker than growing its empty ones.
+  if @bytes.is_empty() and @spans.is_empty() {
+    var bytes = with_capacity<u8>(size + extra_room)
+    value.append_with_room(@used + size, edit bytes)
+    @bytes = bytes
+    @spans = with_capacity<Span>(extra_slots)
+    return
   }
 
+  if @wasted > @total_size() { @shrink_to_values() }
+  @bytes.truncate(@used)
+  value.append_with_room(@used + size, edit @bytes)
   @spans.reserve(extra_slots)
 }
 
@@ -210,6 +208,36 @@ inline fn Value.size(self) -> Size {
     :text(text) => text.size
     :number(number) => layout.number_size(number)
   }
+}
+
+// Appends the value, which will end at `end`, and then the extra room. Filling a text's own room
+// with zeros first would slow down a specimen that gets a long text after each `clear`.
+inline fn Value.append_with_room(self, end: Int, edit bytes: List<u8>) {
+  proved require end == bytes.size + @stored().size
+
+  claim bytes.size == end + extra_room and bytes[..end] == old bytes + @stored()
+
+  start = bytes.size
+  bytes.reserve(end - start + extra_room)
+  match self {
+    :text(text) => bytes.extend(text)
+    :number(number) => {
+      bytes.extend([u8(0); 8])
+      layout.store_number(edit bytes, start, number)
+    }
+  }
+
+  // This cuts off a number's unwanted high bytes. Unlike `truncate`, it also shows the compiler the
+  // exact size, which `grow_with`'s first claim needs.
+  bytes.remove_range(end, bytes.size)
+  bytes.extend([u8(0); extra_room])
+}
+
+// A list that has only just been made is allocated directly, which is quicker than growing one.
+internal inline fn with_capacity<T>(capacity: Int) -> List<T> {
+  var list = List<T>()
+  list.reserve_exact(capacity)
+  list
 }
 
 // A block can't be copied from a caller's text, which has no bytes to spare. But four overlapping
